@@ -1,0 +1,45 @@
+// A flat grid of hinged poles, and what each of its squares holds.
+
+// This keeps the number of every row and column within the 32 bits that union-find works in.
+pub const max_side = 1 << 30
+
+pub type Side = Int where 1 <= it <= max_side
+pub type Index = Int where 0 <= it < max_side
+pub type Price = Int where it >= 0
+
+// The way that a diagonal runs, from left to right. It makes no difference to the stiffness.
+pub type Slant = rising | falling
+pub type Cell = braced(Slant) | priced(Price) | blocked
+
+// Rows count from the top and columns from the left, both from 0.
+pub data Square { row: Index, column: Index }
+
+pub data Frame { rows: Side, columns: Side, cells: List<List<Cell>> }
+  where cells.size == rows, cells.all(row => row.size == columns)
+
+pub fn Frame.has(self, square: Square) -> Bool { square.row < @rows and square.column < @columns }
+
+// Returns none for a square that's outside the frame.
+pub fn Frame.cell(self, square: Square) -> Cell? {
+  if @has(square) { @cells[square.row][square.column] } else { none }
+}
+
+// Every square, in reading order.
+pub fn Frame.squares(self) -> List<Square> {
+  var squares = List<Square>()
+  for row in 0..@rows {
+    for column in 0..@columns { squares.push(Square { row, column }) }
+  }
+
+  squares
+}
+
+// The squares that have a brace, in reading order.
+pub fn Frame.braces(self) -> List<Square> {
+  @squares().filter(square => @cell(square) is some(:braced(_)))
+}
+
+// The squares where a brace can be bought, in reading order.
+pub fn Frame.offers(self) -> List<Square> {
+  @squares().filter(square => @cell(square) is some(:priced(_)))
+}

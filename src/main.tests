@@ -1,0 +1,31 @@
+// These tests run the real main on a simulated machine.
+import server/scenarios { CommandResult, run_command }
+
+const shed = "/ / 4\n/ \\ x\n3 1 2\n"
+
+fn with_tool(scene: fn()) {
+  scenarios.run(main, autostart: false, files: [("shed.txt", shed)], scene)
+}
+
+fn refusal(message: Str) -> CommandResult {
+  CommandResult { exit_code: 2, stderr: "scaffold: {message}\n" }
+}
+
+test "solve reads a file or standard input" with scenarios {
+  expected = "The frame has 3 rows, 3 columns and 4 braces.\n"
+  with_tool(() => {
+    expect run_command("solve shed.txt") == CommandResult { stdout: expected }
+    expect run_command("solve -", input: shed) == CommandResult { stdout: expected }
+  })
+}
+
+test "a puzzle that can't be read is refused, with the reason" with scenarios {
+  with_tool(() => {
+    expect run_command("solve lost.txt") == refusal("\"lost.txt\": no such file or folder")
+    expect run_command("solve -", input: "") == refusal("the puzzle has no squares")
+    expect run_command("solve -", input: "1 2\n3")
+      == refusal("line 2: this row has 1 square, but the first has 2")
+    expect run_command("solve -", input: "1 ?")
+      == refusal("line 1, square 2: expected /, \\, x or a price from 0 to 9223372036854775807")
+  })
+}
