@@ -26,9 +26,19 @@ pub fn Frame.cell(self, square: Square) -> Cell? {
 
 // Every square, in reading order.
 pub fn Frame.squares(self) -> List<Square> {
+  claim every square: Square { result.has(square) == @has(square) }
+
   var squares = List<Square>()
   for row in 0..@rows {
-    for column in 0..@columns { squares.push(Square { row, column }) }
+    invariant every square: Square { squares.has(square) == (@has(square) and square.row < row) }
+
+    for column in 0..@columns {
+      invariant every square: Square {
+        squares.has(square) == (@has(square) and (square.row, square.column) < (row, column))
+      }
+
+      squares.push(Square { row, column })
+    }
   }
 
   squares
@@ -36,10 +46,14 @@ pub fn Frame.squares(self) -> List<Square> {
 
 // The squares that have a brace, in reading order.
 pub fn Frame.braces(self) -> List<Square> {
+  claim every square: Square { result.has(square) == (@cell(square) is some(:braced(_))) }
+
   @squares().filter(square => @cell(square) is some(:braced(_)))
 }
 
 // The squares where a brace can be bought, in reading order.
 pub fn Frame.offers(self) -> List<Square> {
+  claim every square: Square { result.has(square) == (@cell(square) is some(:priced(_))) }
+
   @squares().filter(square => @cell(square) is some(:priced(_)))
 }

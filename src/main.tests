@@ -12,7 +12,7 @@ fn refusal(message: Str) -> CommandResult {
 }
 
 test "solve reads a file or standard input" with scenarios {
-  expected = "The frame has 3 rows, 3 columns and 4 braces.\n"
+  expected = "The frame can lean.\n"
   with_tool(() => {
     expect run_command("solve shed.txt") == CommandResult { stdout: expected }
     expect run_command("solve -", input: shed) == CommandResult { stdout: expected }

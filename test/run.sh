@@ -4,4 +4,4 @@ set -eu
 
 printf '/ / 4\n/ \\ x\n3 1 2\n' > shed.txt
 "$PROGRAM" solve shed.txt > answer.txt
-grep -q '3 rows, 3 columns and 4 braces' answer.txt
+grep -q 'The frame can lean' answer.txt

@@ -1,0 +1,85 @@
+// A brace links its square's row to its column. Rows and columns that are linked, directly or by
+// way of others, form a group, which can only turn as one piece.
+import graph
+import ./frame { Frame, Index, Square }
+
+// A line is a row or a column. Rows get the even numbers, and columns the odd ones.
+pub fn row_line(row: Index) -> Size { 2 * row }
+pub fn column_line(column: Index) -> Size { 2 * column + 1 }
+
+// The group that these braces put a line in, which is named after its lowest line.
+pub spec fn group(braces: [Square], line: Int) -> Int {
+  last = braces.last() else return line
+  earlier = braces[..braces.size - 1]
+  of_row = group(earlier, row_line(last.row))
+  of_column = group(earlier, column_line(last.column))
+  before = group(earlier, line)
+  if before == of_row or before == of_column { min(of_row, of_column) } else { before }
+}
+
+// The braces link this square's row to its column, so it can't be pushed out of shape.
+pub spec fn holds(braces: [Square], square: Square) -> Bool {
+  group(braces, row_line(square.row)) == group(braces, column_line(square.column))
+}
+
+// The braces link every row of the frame to every column.
+pub spec fn is_rigid(frame: Frame, braces: [Square]) -> Bool {
+  every square: Square {
+    if frame.has(square) { holds(braces, square) }
+  }
+}
+
+// The groups that some braces make.
+pub type Links { sets: graph.UnionFind, pub readonly braces: ProofOnly<List<Square>> }
+  claim every line: Int { @sets.smallest_in_set(line) == group(@braces, line) }
+
+pub fn Links.of(braces: [Square]) -> Links {
+  claim result.braces == braces
+
+  var links = Links { sets: graph.UnionFind.new(), braces: proof_only([]) }
+  for at, brace in braces {
+    invariant links.braces == braces[..at]
+
+    links.add(brace)
+  }
+
+  links
+}
+
+pub fn Links.add(edit self, brace: Square) {
+  claim @braces == old @braces + [brace]
+
+  _ = @sets.union(row_line(brace.row), column_line(brace.column))
+  @braces = proof_only(@braces + [brace])
+}
+
+// This edits the links only to make later lookups quicker.
+pub fn Links.group_of(edit self, line: Size) -> Size {
+  claim result == group(@braces, line) and @braces == old @braces
+
+  @sets.find(line)
+}
+
+pub fn Links.is_held(edit self, square: Square) -> Bool {
+  claim result == holds(@braces, square) and @braces == old @braces
+
+  @group_of(row_line(square.row)) == @group_of(column_line(square.column))
+}
+
+pub fn Links.stiffens(edit self, frame: Frame) -> Bool {
+  claim result == is_rigid(frame, @braces) and @braces == old @braces
+
+  for square in frame.squares() {
+    if not @is_held(square) { return false }
+  }
+
+  true
+}
+
+// Whether the frame is rigid as it is.
+pub fn stands(frame: Frame) -> Bool {
+  claim result == is_rigid(frame, frame.braces())
+
+  var links = Links.of(frame.braces())
+  links.stiffens(frame)
+}
