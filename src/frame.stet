@@ -14,6 +14,18 @@ pub type Cell = braced(Slant) | priced(Price) | blocked
 // Rows count from the top and columns from the left, both from 0.
 pub data Square { row: Index, column: Index }
 
+// Names a column as a spreadsheet does: A to Z, then AA, AB and so on.
+pub fn column_name(column: Index) -> Text {
+  letter = "{Char(u8(Int('A') + column % 26))}"
+  if column < 26 { letter } else { column_name(column / 26 - 1) + letter }
+}
+
+pub fn row_name(row: Index) -> Text { "{row + 1}" }
+pub fn Square.name(self) -> Text { column_name(@column) + row_name(@row) }
+
+expect Square { row: 1, column: 2 }.name() == "C2"
+expect [25, 26, 51, 701, 702].map(at => column_name(Index(at))) == ["Z", "AA", "AZ", "ZZ", "AAA"]
+
 pub data Frame { rows: Side, columns: Side, cells: List<List<Cell>> }
   where cells.size == rows, cells.all(row => row.size == columns)
 
@@ -22,6 +34,13 @@ pub fn Frame.has(self, square: Square) -> Bool { square.row < @rows and square.c
 // Returns none for a square that's outside the frame.
 pub fn Frame.cell(self, square: Square) -> Cell? {
   if @has(square) { @cells[square.row][square.column] } else { none }
+}
+
+pub fn Frame.is_for_sale(self, square: Square) -> Bool { @cell(square) is some(:priced(_)) }
+
+// What a brace costs in this square, which is nothing where none can be bought.
+pub fn Frame.price(self, square: Square) -> Price {
+  if @cell(square) is some(:priced(price)) { price } else { 0 }
 }
 
 // Every square, in reading order.
@@ -53,7 +72,7 @@ pub fn Frame.braces(self) -> List<Square> {
 
 // The squares where a brace can be bought, in reading order.
 pub fn Frame.offers(self) -> List<Square> {
-  claim every square: Square { result.has(square) == (@cell(square) is some(:priced(_))) }
+  claim every square: Square { result.has(square) == @is_for_sale(square) }
 
-  @squares().filter(square => @cell(square) is some(:priced(_)))
+  @squares().filter(square => @is_for_sale(square))
 }

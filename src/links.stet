@@ -1,5 +1,7 @@
 // A brace links its square's row to its column. Rows and columns that are linked, directly or by
 // way of others, form a group, which can only turn as one piece.
+part proofs/links
+
 import graph
 import ./frame { Frame, Index, Square }
 
@@ -20,6 +22,10 @@ pub spec fn group(braces: [Square], line: Int) -> Int {
 // The braces link this square's row to its column, so it can't be pushed out of shape.
 pub spec fn holds(braces: [Square], square: Square) -> Bool {
   group(braces, row_line(square.row)) == group(braces, column_line(square.column))
+}
+
+pub spec fn holds_all(braces: [Square], squares: [Square]) -> Bool {
+  every square in squares { holds(braces, square) }
 }
 
 // The braces link every row of the frame to every column.
@@ -82,4 +88,25 @@ pub fn stands(frame: Frame) -> Bool {
 
   var links = Links.of(frame.braces())
   links.stiffens(frame)
+}
+
+// Tries the candidates in order, and keeps each one that the braces and the ones kept so far don't
+// already hold.
+pub fn needed(braces: [Square], candidates: [Square]) -> List<Square> {
+  claim every square in result { candidates.has(square) }
+  claim holds_all(braces + result, candidates)
+
+  var links = Links.of(braces), kept = List<Square>()
+  for at, candidate in candidates {
+    invariant links.braces == braces + kept
+    invariant every square in kept { candidates.has(square) }
+    invariant holds_all(links.braces, candidates[..at])
+
+    if not links.is_held(candidate) {
+      links.add(candidate)
+      kept.push(candidate)
+    }
+  }
+
+  kept
 }

@@ -12,7 +12,7 @@ fn refusal(message: Str) -> CommandResult {
 }
 
 test "solve reads a file or standard input" with scenarios {
-  expected = "The frame can lean.\n"
+  expected = "The frame can lean.\nThe cheapest repair costs 3: brace B3 for 1 and C3 for 2.\n"
   with_tool(() => {
     expect run_command("solve shed.txt") == CommandResult { stdout: expected }
     expect run_command("solve -", input: shed) == CommandResult { stdout: expected }

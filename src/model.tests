@@ -85,3 +85,32 @@ pub fn ways_to_move(frame: Frame, braces: [Square]) -> Int {
 
   2 * (frame.rows + 1) * (frame.columns + 1) - 3 - rank(bars)
 }
+
+// The lowest cost of making the frame rigid, found by trying every set of priced squares that's
+// small enough to have nothing to spare. It's none if no set does it.
+pub fn lowest_cost(frame: Frame) -> Int? { repair_costs(frame).min() }
+
+pub fn repair_costs(frame: Frame) -> List<Int> {
+  var offers = List<(Square, Int)>()
+  for row, cells in frame.cells {
+    for column, cell in cells {
+      if cell is :priced(price) { offers.push((Square { row, column }, price)) }
+    }
+  }
+
+  braces = braced_squares(frame)
+  costs_from(frame, braces, ways_to_move(frame, braces), offers)
+}
+
+fn costs_from(frame: Frame, braces: [Square], ways: Int, offers: [(Square, Int)]) -> List<Int> {
+  if ways == 0 { return [0] }
+  var costs = List<Int>()
+  for at, (square, price) in offers {
+    more = braces + [square]
+    fewer_ways = ways_to_move(frame, more)
+    if fewer_ways == ways { continue }
+    for cost in costs_from(frame, more, fewer_ways, offers[at + 1..]) { costs.push(price + cost) }
+  }
+
+  costs
+}
