@@ -90,17 +90,26 @@ pub fn stands(frame: Frame) -> Bool {
   links.stiffens(frame)
 }
 
+// This square is the first of the candidates that the braces don't hold.
+pub spec fn is_first_loose(braces: [Square], candidates: [Square], square: Square) -> Bool {
+  any at in 0..candidates.size {
+    candidates[at] == square and not holds(braces, square) and holds_all(braces, candidates[..at])
+  }
+}
+
 // Tries the candidates in order, and keeps each one that the braces and the ones kept so far don't
 // already hold.
 pub fn needed(braces: [Square], candidates: [Square]) -> List<Square> {
   claim every square in result { candidates.has(square) }
   claim holds_all(braces + result, candidates)
+  claim every k in 0..result.size { is_first_loose(braces + result[..k], candidates, result[k]) }
 
   var links = Links.of(braces), kept = List<Square>()
   for at, candidate in candidates {
     invariant links.braces == braces + kept
     invariant every square in kept { candidates.has(square) }
     invariant holds_all(links.braces, candidates[..at])
+    invariant every k in 0..kept.size { is_first_loose(braces + kept[..k], candidates, kept[k]) }
 
     if not links.is_held(candidate) {
       links.add(candidate)

@@ -1,4 +1,6 @@
 // Finds the cheapest braces that make a frame rigid, by Kruskal's algorithm.
+part proofs/repair
+
 import ./frame { Frame, Square }
 import ./links { Links, holds, holds_all, is_rigid }
 
@@ -28,9 +30,11 @@ pub fn cheapest(frame: Frame) -> Repair? {
       and repair.cost == total_price(frame, repair.squares)
   }
 
-  // It gives up only if no repair exists.
+  // If any repair exists, this finds one that costs no more.
   claim every rival: List<Square> {
-    if is_repair(frame, frame.braces(), rival) { result is not none }
+    if is_repair(frame, frame.braces(), rival) {
+      result is some(repair) and repair.cost <= total_price(frame, rival)
+    }
   }
 
   // Nobody is sent to a square that's blocked, braced already or outside the frame.
@@ -43,9 +47,13 @@ pub fn cheapest(frame: Frame) -> Repair? {
   offers.sort_by_int(square => frame.price(square))
   squares = links.needed(braces, offers)
 
+  prove is_greedy(frame, braces, squares)
   prove every rival: List<Square> {
-    if is_repair(frame, braces, rival) { is_rigid(frame, braces + squares) }
+    if is_repair(frame, braces, rival) {
+      is_rigid(frame, braces + squares) and total_price(frame, squares) <= total_price(frame, rival)
+    }
   } by {
+    greedy_is_cheapest(frame, braces, squares, rival)
     links.each_brace_holds(braces + squares)
     links.holds_as_much(braces + squares, braces + rival)
   }
