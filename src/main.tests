@@ -12,7 +12,12 @@ fn refusal(message: Str) -> CommandResult {
 }
 
 test "solve reads a file or standard input" with scenarios {
-  expected = "The frame can lean.\nThe cheapest repair costs 3: brace B3 for 1 and C3 for 2.\n"
+  expected = """
+    The frame can lean.
+    The cheapest repair costs 3: brace B3 for 1 and C3 for 2.
+    The redundant braces are A1, B1, A2 and B2. Any one of them can go, but only one.
+
+    """
   with_tool(() => {
     expect run_command("solve shed.txt") == CommandResult { stdout: expected }
     expect run_command("solve -", input: shed) == CommandResult { stdout: expected }
