@@ -59,17 +59,18 @@ pub fn Links.add(edit self, brace: Square) {
   @braces = proof_only(@braces + [brace])
 }
 
-// This edits the links only to make later lookups quicker.
-pub fn Links.group_of(edit self, line: Size) -> Size {
-  claim result == group(@braces, line) and @braces == old @braces
+// The group of each line below `limit`.
+pub fn Links.groups_below(self, limit: Size) -> List<Size> {
+  claim result.size == limit and every line in 0..limit { result[line] == group(@braces, line) }
 
-  @sets.find(line)
+  @sets.labels(limit)
 }
 
+// This edits the links only to make later lookups quicker.
 pub fn Links.is_held(edit self, square: Square) -> Bool {
   claim result == holds(@braces, square) and @braces == old @braces
 
-  @group_of(row_line(square.row)) == @group_of(column_line(square.column))
+  @sets.find(row_line(square.row)) == @sets.find(column_line(square.column))
 }
 
 pub fn Links.stiffens(edit self, frame: Frame) -> Bool {
