@@ -1,5 +1,5 @@
 // These tests run the real main on a simulated machine.
-import server/scenarios { CommandResult, run_command }
+import server/scenarios { CommandResult, read_file, run_command }
 
 const shed = "/ / 4\n/ \\ x\n3 1 2\n"
 
@@ -32,5 +32,19 @@ test "a puzzle that can't be read is refused, with the reason" with scenarios {
       == refusal("line 2: this row has 1 square, but the first has 2")
     expect run_command("solve -", input: "1 ?")
       == refusal("line 1, square 2: expected /, \\, x or a price from 0 to 9223372036854775807")
+  })
+}
+
+test "a picture is printed or saved, but never over its puzzle" with scenarios {
+  with_tool(() => {
+    printed = run_command("sheet shed.txt").stdout
+    expect printed.starts_with("<svg ")
+    expect run_command("sheet shed.txt -o shed.svg") == CommandResult {}
+    expect read_file("shed.svg") == printed
+
+    expect run_command("sheet shed.txt -o ./shed.txt")
+      == refusal("the picture would replace the puzzle file")
+    expect read_file("shed.txt") == shed
+    expect run_command("sheet shed.txt -o lost/shed.svg").exit_code == 3
   })
 }

@@ -1,0 +1,122 @@
+// The shapes and the page that the pictures are made of.
+import markup
+import unicode/wrapping
+import ./pose { Point }
+
+pub const ink = "#27313d"
+pub const faint = "#b9c0c9"
+
+// The page has the proportions of A4, and grows longer if its words need more room.
+pub const page_width = 840
+const page_height = 1188
+pub const margin = 50
+
+pub data Box { x: Int, y: Int, width: Int, height: Int }
+
+// The smallest box that has all the points in it, with some padding on each side.
+pub fn Box.around(points: [Point], padding: Int) -> Box {
+  require not points.is_empty()
+
+  var low = points[0], high = points[0]
+  for point in points {
+    low = Point { x: min(low.x, point.x), y: min(low.y, point.y) }
+    high = Point { x: max(high.x, point.x), y: max(high.y, point.y) }
+  }
+
+  size = high.minus(low)
+  Box {
+    x: low.x - padding,
+    y: low.y - padding,
+    width: size.x + 2 * padding,
+    height: size.y + 2 * padding,
+  }
+}
+
+// A drawing in units of its own, and the part of the plane that it covers.
+pub data Figure { bounds: Box, shapes: Html }
+
+// Scales the figure equally in both directions, to fit in the middle of `space`.
+pub fn Figure.placed(self, space: Box) -> Html {
+  Box { x, y, width, height } = @bounds
+  """
+    <svg x="{space.x}" y="{space.y}" width="{space.width}" height="{space.height}" viewBox="{x} {y} {width} {height}">
+    {@shapes}</svg>
+
+    """
+}
+
+pub data Pen { color: Str, width: Int, dashes: Str = "none" }
+
+pub fn Pen.line(self, kind: Str, from: Point, to: Point) -> Html {
+  """
+    <line class="{kind}" x1="{from.x}" y1="{from.y}" x2="{to.x}" y2="{to.y}" stroke="{@color}" stroke-width="{@width}" stroke-dasharray="{@dashes}"/>
+
+    """
+}
+
+pub fn Pen.ring(self, center: Point, radius: Int, fill: Str = "white") -> Html {
+  """
+    <circle cx="{center.x}" cy="{center.y}" r="{radius}" fill="{fill}" stroke="{@color}" stroke-width="{@width}"/>
+
+    """
+}
+
+pub fn polygon(kind: Str, corners: [Point], fill: Str) -> Html {
+  points = corners.map(corner => "{corner.x},{corner.y}").join(" ")
+  "<polygon class=\"{kind}\" points=\"{points}\" fill=\"{fill}\"/>\n"
+}
+
+pub data Font { size: Int, color: Str = ink, weight: Str = "normal" }
+
+// Writes words that begin at a point on their baseline.
+pub fn Font.write(self, start: Point, words: Str) -> Html {
+  """
+    <text x="{start.x}" y="{start.y}" font-size="{@size}" font-weight="{@weight}" fill="{@color}">{words}</text>
+
+    """
+}
+
+// Centers a few digits or capitals on a point, and shrinks them if they're wider than `room`.
+pub fn Font.label(self, center: Point, words: Str, room: Int) -> Html {
+  require not words.is_empty()
+
+  size = min(@size, room * 10 / (7 * words.size))
+  """
+    <text x="{center.x}" y="{center.y + size * 36 / 100}" text-anchor="middle" font-size="{size}" font-weight="{@weight}" fill="{@color}">{words}</text>
+
+    """
+}
+
+// A page that's filled from the top down. `y` is where the next thing goes.
+pub type Page { parts: List<Html>, pub y: Int }
+
+pub fn Page.new(subtitle: Str) -> Page {
+  title =
+    Font { size: 34, weight: "bold" }.write(Point { x: margin, y: 76 }, "Will the scaffold stand?")
+  Page { parts: [title, Font { size: 17 }.write(Point { x: margin, y: 108 }, subtitle)], y: 124 }
+}
+
+pub fn Page.add(edit self, take part: Html) { @parts.push(part) }
+
+// Writes wrapped lines at the left margin, and moves down past them.
+pub fn Page.paragraph(edit self, words: Str, width: Int = page_width - 2 * margin) {
+  font = Font { size: 17 }
+
+  // The viewer chooses the font, so this allows for a wide one.
+  for line in wrapping.at_spaces(words, F64(width), text => F64(text.size * font.size) * 0.56) {
+    @y += 24
+    @parts.push(font.write(Point { x: margin, y: @y }, line))
+  }
+}
+
+pub fn Page.file(self) -> Text {
+  height = max(page_height, @y + margin)
+  document: Html = """
+    <svg xmlns="http://www.w3.org/2000/svg" width="210mm" height="{F64(height) / 4.0}mm" viewBox="0 0 {page_width} {height}" font-family="Helvetica, Arial, sans-serif" stroke-linecap="round">
+    <title>Will the scaffold stand?</title>
+    <rect width="{page_width}" height="{height}" fill="white"/>
+    {@parts}</svg>
+
+    """
+  document.xml()
+}
