@@ -1,17 +1,33 @@
 // Draws a frame and its parts, in the units of a pose.
 import markup
-import ./frame { Cell, Frame, Slant, Square, column_name, row_name }
+import ./frame { Cell, Frame, Price, Slant, Square, column_name, row_name }
+import ./groups { Groups }
 import ./pose { Point, Pose }
 import ./svg { Box, Figure, Font, Pen, ink }
 
-const pole_pen = Pen { color: ink, width: 20 }
+const pole_width = 20
 const brace_pen = Pen { color: "#9a5b1e", width: 20 }
+const redundant_pen = Pen { ..brace_pen, dashes: "20 46" }
+pub const new_brace_color = "#14803c"
+const new_brace_fill = "#d3f2dc"
 const braced_fill = "#f8e9cf"
 const blocked_fill = "#d9dde2"
 
 // How far the name of a row or a column is from the frame, and the room that's left for it.
 const name_gap = 120
 const padding = 220
+
+// The group that's held still is drawn in ink, and the others take these colors in turn.
+const moving_colors: List<Text> = [
+  "#d1372c", "#1769c9", "#8e44ad", "#d97a00", "#0b8f94", "#d6409f", "#7a8500",
+]
+
+pub fn group_color(group: Size) -> Str {
+  if group == 0 { ink } else { moving_colors[(group - 1) % moving_colors.size] }
+}
+
+// How a square is shown. A pupil sees only the cells, and the key has the others too.
+pub type Look = given(Cell) | redundant(Slant) | bought(Price) | passed_over(Price)
 
 // The corners of a square, clockwise from the top left.
 fn corners(pose: Pose, square: Square) -> [Point; 4] {
@@ -39,9 +55,18 @@ fn diagonal(pose: Pose, square: Square, slant: Slant, pen: Pen, kind: Str) -> Ht
   }
 }
 
-fn braced_square(pose: Pose, square: Square, slant: Slant) -> Html {
+fn braced_square(pose: Pose, square: Square, slant: Slant, pen: Pen, kind: Str) -> Html {
   fill = svg.polygon("braced", corners(pose, square), braced_fill)
-  "{fill}{diagonal(pose, square, slant, brace_pen, "brace")}"
+  "{fill}{diagonal(pose, square, slant, pen, kind)}"
+}
+
+// A new brace, with its price on a tag.
+fn bought_square(pose: Pose, square: Square, price: Price) -> Html {
+  middle = center(pose, square)
+  fill = svg.polygon("bought", corners(pose, square), new_brace_fill)
+  brace = diagonal(pose, square, :rising, Pen { color: new_brace_color, width: 38 }, "new brace")
+  tag = Pen { color: new_brace_color, width: 14 }.ring(middle, 88)
+  "{fill}{brace}{tag}{Font { size: 125, weight: "bold" }.label(middle, "{price}", room: 160)}"
 }
 
 // This is a no-entry sign, since a cross would look like a pair of braces.
@@ -58,26 +83,50 @@ fn blocked_square(pose: Pose, square: Square) -> Html {
   "{fill}{sign}{bar}"
 }
 
-// A square as the puzzle gives it.
-fn given_square(frame: Frame, pose: Pose, square: Square) -> Html {
-  match frame.cells[square.row][square.column] {
-    :braced(slant) => braced_square(pose, square, slant)
-    :blocked => blocked_square(pose, square)
-    :priced(price) => Font { size: 130 }.label(center(pose, square), "{price}", room: 270)
+fn draw_square(pose: Pose, square: Square, look: Look) -> Html {
+  middle = center(pose, square)
+  match look {
+    :given(:braced(slant)) => braced_square(pose, square, slant, brace_pen, "brace")
+    :given(:blocked) => blocked_square(pose, square)
+    :given(:priced(price)) => Font { size: 130 }.label(middle, "{price}", room: 270)
+    :redundant(slant) => braced_square(pose, square, slant, redundant_pen, "redundant brace")
+    :bought(price) => bought_square(pose, square, price)
+    :passed_over(price) => Font { size: 110, color: "#7d8793" }.label(middle, "{price}", room: 270)
   }
 }
 
-fn poles(frame: Frame, pose: Pose) -> List<Html> {
+// A color for each row's upright poles, and for each column's level ones.
+data Colors { of_row: List<Text>, of_column: List<Text> }
+
+fn Colors.plain(frame: Frame, color: Str) -> Colors {
+  Colors {
+    of_row: List.filled(frame.rows, "{color}"),
+    of_column: List.filled(frame.columns, "{color}"),
+  }
+}
+
+fn Colors.by_group(groups: Groups) -> Colors {
+  Colors {
+    of_row: groups.of_row.map(group => "{group_color(group)}"),
+    of_column: groups.of_column.map(group => "{group_color(group)}"),
+  }
+}
+
+fn poles(pose: Pose, colors: Colors) -> List<Html> {
   var lines = List<Html>()
-  for row in 0..=frame.rows {
-    for column in 0..=frame.columns {
+  for row in 0..pose.side.size {
+    for column in 0..pose.top.size {
       joint = pose.joint(row, column)
-      if row < frame.rows {
-        lines.push(pole_pen.line("pole", joint, pose.joint(row + 1, column)))
+      if colors.of_row.get(row) is some(color) {
+        lines.push(
+          Pen { color, width: pole_width }.line("pole", joint, pose.joint(row + 1, column))
+        )
       }
 
-      if column < frame.columns {
-        lines.push(pole_pen.line("pole", joint, pose.joint(row, column + 1)))
+      if colors.of_column.get(column) is some(color) {
+        lines.push(
+          Pen { color, width: pole_width }.line("pole", joint, pose.joint(row, column + 1))
+        )
       }
     }
   }
@@ -93,35 +142,77 @@ fn hinges(pose: Pose) -> List<Html> {
   joints(pose).map(joint => Pen { color: ink, width: 12 }.ring(joint, 22))
 }
 
-fn names(frame: Frame, pose: Pose) -> List<Html> {
-  font = Font { size: 105, weight: "bold" }
+fn names(frame: Frame, pose: Pose, colors: Colors) -> List<Html> {
   of_rows = List.filled_by(frame.rows, row => {
     pole = midpoint(pose.joint(row, 0), pose.joint(row + 1, 0))
+    font = Font { size: 105, weight: "bold", color: colors.of_row[row] }
     font.label(pole.minus(Point { x: name_gap, y: 0 }), row_name(row), room: 170)
   })
 
   of_columns = List.filled_by(frame.columns, column => {
     pole = midpoint(pose.joint(0, column), pose.joint(0, column + 1))
+    font = Font { size: 105, weight: "bold", color: colors.of_column[column] }
     font.label(pole.minus(Point { x: 0, y: name_gap }), column_name(column), room: 270)
   })
 
   of_rows + of_columns
 }
 
-// The frame as the puzzle gives it.
-pub fn puzzle(frame: Frame) -> Figure {
+fn standing(frame: Frame, look_of: fn(Square) -> Look) -> Figure {
   upright = pose.upright(frame)
-  squares = frame.squares().map(square => given_square(frame, upright, square))
+  colors = Colors.plain(frame, ink)
+  squares = frame.squares().map(square => draw_square(upright, square, look_of(square)))
   Figure {
     bounds: Box.around(joints(upright), padding),
-    shapes: "{squares}{poles(frame, upright)}{hinges(upright)}{names(frame, upright)}",
+    shapes: "{squares}{poles(upright, colors)}{hinges(upright)}{names(frame, upright, colors)}",
+  }
+}
+
+// The frame as the puzzle gives it.
+pub fn puzzle(frame: Frame) -> Figure {
+  standing(frame, square => :given(frame.cells[square.row][square.column]))
+}
+
+// The upright frame, with the new braces added and the redundant ones marked.
+pub fn repaired(frame: Frame, bought: Set<Square>, redundant: Set<Square>) -> Figure {
+  standing(frame, square => match frame.cells[square.row][square.column] {
+    :braced(slant) if redundant.has(square) => :redundant(slant)
+    :priced(price) if bought.has(square) => :bought(price)
+    :priced(price) => :passed_over(price)
+    cell => :given(cell)
+  })
+}
+
+// The frame as it leans, in front of the outline of where it stood.
+pub fn leaning(frame: Frame) -> Figure {
+  leant = pose.leaning(frame)
+  groups = Groups.of(frame, frame.braces())
+  colors = Colors.by_group(groups)
+  braces = frame.braces().map(square => {
+    draw_square(leant, square, :given(frame.cells[square.row][square.column]))
+  })
+
+  // The outline shares the pole at the foot of the anchor's column, which hasn't moved.
+  upright = pose.upright(frame)
+  shift = leant.joint(frame.rows, groups.anchor).minus(upright.joint(frame.rows, groups.anchor))
+  outline = [(0, 0), (0, frame.columns), (frame.rows, frame.columns), (frame.rows, 0)].map(
+    ((row, column)) => upright.joint(row, column).plus(shift)
+  )
+
+  shadow = svg.polygon("outline", outline, "#eef1f4")
+  Figure {
+    bounds: Box.around(joints(leant) + outline, padding),
+    shapes: "{shadow}{braces}{poles(leant, colors)}{hinges(leant)}{names(frame, leant, colors)}",
   }
 }
 
 // One square by itself, for a legend.
-pub fn sample(cell: Cell) -> Figure {
-  lone = Frame { rows: 1, columns: 1, cells: [[cell]] }
+pub fn sample(look: Look) -> Figure {
+  lone = Frame { rows: 1, columns: 1, cells: [[:blocked]] }
   upright = pose.upright(lone)
-  square = given_square(lone, upright, Square { row: 0, column: 0 })
-  Figure { bounds: Box.around(joints(upright), 20), shapes: "{square}{poles(lone, upright)}" }
+  square = draw_square(upright, Square { row: 0, column: 0 }, look)
+  Figure {
+    bounds: Box.around(joints(upright), pole_width),
+    shapes: "{square}{poles(upright, Colors.plain(lone, ink))}",
+  }
 }

@@ -14,6 +14,7 @@ import ./puzzle_text
 type Command =
   | solve(puzzle: cli.FileOrDash)          // print the answer in words
   | sheet(puzzle: cli.FileOrDash, Output)  // draw the pupils' worksheet, as SVG
+  | key(puzzle: cli.FileOrDash, Output)    // draw the leaning frame and the fix, as SVG
 
 data Output {
   out: cli.File?,  // save to this file instead of printing
@@ -52,6 +53,7 @@ fn run(command: Command) {
   match command {
     :solve(puzzle) => write(none, answer.report(read_frame(puzzle.path())))
     :sheet(puzzle, output) => draw(puzzle.path(), output.out?.path(), pages.sheet)
+    :key(puzzle, output) => draw(puzzle.path(), output.out?.path(), pages.key)
   }
 }
 

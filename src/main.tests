@@ -36,15 +36,16 @@ test "a puzzle that can't be read is refused, with the reason" with scenarios {
 }
 
 test "a picture is printed or saved, but never over its puzzle" with scenarios {
+  command = each("sheet", "key")
   with_tool(() => {
-    printed = run_command("sheet shed.txt").stdout
+    printed = run_command("{command} shed.txt").stdout
     expect printed.starts_with("<svg ")
-    expect run_command("sheet shed.txt -o shed.svg") == CommandResult {}
+    expect run_command("{command} shed.txt -o shed.svg") == CommandResult {}
     expect read_file("shed.svg") == printed
 
-    expect run_command("sheet shed.txt -o ./shed.txt")
+    expect run_command("{command} shed.txt -o ./shed.txt")
       == refusal("the picture would replace the puzzle file")
     expect read_file("shed.txt") == shed
-    expect run_command("sheet shed.txt -o lost/shed.svg").exit_code == 3
+    expect run_command("{command} shed.txt -o lost/shed.svg").exit_code == 3
   })
 }

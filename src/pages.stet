@@ -1,16 +1,17 @@
 // Lays out the printed pages.
-import ./drawing
-import ./frame { Frame }
+import ./answer
+import ./drawing { Look }
+import ./frame { Frame, Square }
 import ./pose { Point }
 import ./svg { Box, Figure, Font, Page, Pen, margin, page_width }
 
 const text_width = page_width - 2 * margin
 
 // A row of sample squares, each with what it means.
-fn add_legend(edit page: Page, entries: [(Figure, Text)]) {
+fn add_legend(edit page: Page, entries: [(Look, Text)]) {
   var x = margin
-  for (sample, meaning) in entries {
-    page.add(sample.placed(Box { x, y: page.y, width: 32, height: 32 }))
+  for (look, meaning) in entries {
+    page.add(drawing.sample(look).placed(Box { x, y: page.y, width: 32, height: 32 }))
     page.add(Font { size: 15 }.write(Point { x: x + 40, y: page.y + 21 }, meaning))
     x += text_width / entries.size
   }
@@ -37,9 +38,9 @@ pub fn sheet(frame: Frame) -> Text {
     .placed(Box { x: margin, y: page.y, width: text_width, height: 560 }))
   page.y += 570
   add_legend(edit page, [
-    (drawing.sample(:braced(:rising)), "already braced"),
-    (drawing.sample(:priced(5)), "the price of a new brace"),
-    (drawing.sample(:blocked), "blocked: no brace allowed"),
+    (:given(:braced(:rising)), "already braced"),
+    (:given(:priced(5)), "the price of a new brace"),
+    (:given(:blocked), "blocked: no brace allowed"),
   ])
 
   add_question(edit page, "1. Can this frame lean?")
@@ -51,5 +52,48 @@ pub fn sheet(frame: Frame) -> Text {
     edit page,
     "3. A brace is redundant if taking out just that one loosens nothing. Which of the old braces are redundant?",
   )
+  page.file()
+}
+
+// A figure below its heading.
+fn add_panel(edit page: Page, heading: Str, figure: Figure, space: Box) {
+  page.add(Font { size: 20, weight: "bold" }.write(Point { x: space.x, y: space.y + 24 }, heading))
+  page.add(figure.placed(Box { ..space, y: space.y + 34, height: space.height - 34 }))
+}
+
+// The teacher's key, which has the leaning frame beside the repaired one.
+pub fn key(frame: Frame) -> Text {
+  solved = answer.solve(frame)
+  var page = Page.new("Answer key")
+  left = Box { x: margin, y: page.y + 10, width: 380, height: 420 }
+  right = Box { ..left, x: margin + 400, width: text_width - 400 }
+  heading = if solved.stands { "It stands" } else { "How it leans" }
+  add_panel(edit page, heading, drawing.leaning(frame), left)
+
+  (fix_heading, bought) = match solved.repair {
+    none => ("No fix is possible", Set<Square>())
+    some(_) if solved.stands => ("No fix is needed", Set<Square>())
+    some(repair) => ("The cheapest fix", Set.of(repair.squares))
+  }
+
+  fixed = drawing.repaired(frame, bought, Set.of(solved.redundancy.redundant))
+  add_panel(edit page, fix_heading, fixed, right)
+  page.y = left.y + left.height + 6
+  add_legend(edit page, [
+    (:given(:braced(:rising)), "old brace"),
+    (:redundant(:rising), "redundant brace"),
+    (:bought(5), "new brace, price"),
+    (:given(:blocked), "blocked"),
+  ])
+
+  for line in [
+    "1. {solved.about_leaning()}",
+    "2. {solved.about_repair(frame)}",
+    "3. {solved.about_redundancy()}",
+  ] {
+    page.paragraph(line)
+    page.y += 8
+  }
+
   page.file()
 }

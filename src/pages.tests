@@ -1,3 +1,4 @@
+import ./model { SmallSide }
 import ./puzzle_text { parse }
 import ./shapes
 
@@ -10,4 +11,35 @@ test "the worksheet shows every square, and the names of the rows and columns" {
   expect shapes.elements(file, "pole").size == 17 + 12
   expect ["71", "82", "1", "2", "A", "B", "C"].all(word => shapes.texts(file).has(word))
   expect file.contains(`width="210mm" height="297mm"`)
+}
+
+test "the key's pictures show the answer" {
+  file = key(parse("/ / 4\n/ \\ x\n3 1 2"))
+  fix = shapes.figures(file)[1]
+  expect shapes.segments(fix, "new brace") == [(325, 975, 650, 650), (650, 975, 975, 650)]
+  expect shapes.elements(fix, "redundant brace").size == 4
+  expect shapes.texts(file).has("2. The cheapest repair costs 3: brace B3 for 1 and C3 for 2.")
+}
+
+expect shapes.texts(key(parse("/"))).has(each("It stands", "No fix is needed"))
+expect shapes.texts(key(parse("/ x"))).has(each("How it leans", "No fix is possible"))
+expect shapes.texts(key(parse("/ 1"))).has(each("How it leans", "The cheapest fix"))
+
+test "nothing is stretched in the drawn picture" (rows: SmallSide, columns: SmallSide, seed: Int) {
+  frame = model.small_frame(rows, columns, seed)
+  file = key(frame)
+  picture = shapes.figures(file)[0]
+  poles = shapes.segments(picture, "pole")
+  expect poles.size == rows * (columns + 1) + columns * (rows + 1)
+  expect poles.all(pole => shapes.length_squared(pole) == 325 * 325)
+
+  braces = shapes.segments(picture, "brace")
+  expect braces.size == model.braced_squares(frame).size
+  expect braces.all(brace => shapes.length_squared(brace) == 2 * 325 * 325)
+
+  // The bars meet at the joints, and some are off the level just when the frame can lean.
+  ends = (poles + braces).flat_map(((x1, y1, x2, y2)) => [(x1, y1), (x2, y2)])
+  expect Set.of(ends).size == (rows + 1) * (columns + 1)
+  expect poles.any(((x1, y1, x2, y2)) => x1 != x2 and y1 != y2)
+    == (model.ways_to_move(frame, model.braced_squares(frame)) > 0)
 }
