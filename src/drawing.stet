@@ -22,7 +22,7 @@ const moving_colors: List<Text> = [
   "#d1372c", "#1769c9", "#8e44ad", "#d97a00", "#0b8f94", "#d6409f", "#7a8500",
 ]
 
-pub fn group_color(group: Size) -> Str {
+fn group_color(group: Size) -> Str {
   if group == 0 { ink } else { moving_colors[(group - 1) % moving_colors.size] }
 }
 
@@ -96,16 +96,16 @@ fn draw_square(pose: Pose, square: Square, look: Look) -> Html {
 }
 
 // A color for each row's upright poles, and for each column's level ones.
-data Colors { of_row: List<Text>, of_column: List<Text> }
+pub data Colors { of_row: List<Text>, of_column: List<Text> }
 
-fn Colors.plain(frame: Frame, color: Str) -> Colors {
+pub fn Colors.plain(frame: Frame, color: Str) -> Colors {
   Colors {
     of_row: List.filled(frame.rows, "{color}"),
     of_column: List.filled(frame.columns, "{color}"),
   }
 }
 
-fn Colors.by_group(groups: Groups) -> Colors {
+pub fn Colors.by_group(groups: Groups) -> Colors {
   Colors {
     of_row: groups.of_row.map(group => "{group_color(group)}"),
     of_column: groups.of_column.map(group => "{group_color(group)}"),

@@ -2,6 +2,7 @@
 import ./answer
 import ./drawing { Look }
 import ./frame { Frame, Square }
+import ./link_map
 import ./pose { Point }
 import ./svg { Box, Figure, Font, Page, Pen, margin, page_width }
 
@@ -21,12 +22,17 @@ fn add_legend(edit page: Page, entries: [(Look, Text)]) {
 
 fn add_question(edit page: Page, question: Str) {
   page.paragraph(question)
-  page.y += 42
+  page.y += 36
   rule = Pen { color: svg.faint, width: 1 }
   page.add(
     rule.line("rule", Point { x: margin, y: page.y }, Point { x: margin + text_width, y: page.y })
   )
-  page.y += 12
+  page.y += 4
+}
+
+fn add_link_map(edit page: Page, map: Figure, height: Int) {
+  page.add(map.placed(Box { x: margin, y: page.y + 18, width: text_width, height }))
+  page.y += height + 28
 }
 
 // The worksheet for pupils. It's drawn from the puzzle alone, so it can't give the answer away.
@@ -35,14 +41,16 @@ pub fn sheet(frame: Frame) -> Text {
     "The poles meet at hinges, so a square can lean. A brace makes it two stiff triangles."
   )
   page.add(drawing.puzzle(frame)
-    .placed(Box { x: margin, y: page.y, width: text_width, height: 560 }))
-  page.y += 570
+    .placed(Box { x: margin, y: page.y, width: text_width, height: 480 }))
+  page.y += 480
   add_legend(edit page, [
     (:given(:braced(:rising)), "already braced"),
     (:given(:priced(5)), "the price of a new brace"),
     (:given(:blocked), "blocked: no brace allowed"),
   ])
 
+  page.paragraph("Each brace links its row (a number) to its column (a letter). Draw the links:")
+  add_link_map(edit page, link_map.blank(frame), height: 170)
   add_question(edit page, "1. Can this frame lean?")
   add_question(
     edit page,
@@ -71,12 +79,12 @@ pub fn key(frame: Frame) -> Text {
   add_panel(edit page, heading, drawing.leaning(frame), left)
 
   (fix_heading, bought) = match solved.repair {
-    none => ("No fix is possible", Set<Square>())
-    some(_) if solved.stands => ("No fix is needed", Set<Square>())
-    some(repair) => ("The cheapest fix", Set.of(repair.squares))
+    none => ("No fix is possible", List<Square>())
+    some(_) if solved.stands => ("No fix is needed", List<Square>())
+    some(repair) => ("The cheapest fix", copy repair.squares)
   }
 
-  fixed = drawing.repaired(frame, bought, Set.of(solved.redundancy.redundant))
+  fixed = drawing.repaired(frame, Set.of(bought), Set.of(solved.redundancy.redundant))
   add_panel(edit page, fix_heading, fixed, right)
   page.y = left.y + left.height + 6
   add_legend(edit page, [
@@ -86,6 +94,10 @@ pub fn key(frame: Frame) -> Text {
     (:given(:blocked), "blocked"),
   ])
 
+  page.paragraph(
+    "Each brace links its row to its column. Linked rows and columns can only turn together, and each such group has a color here and in the first picture. The frame is rigid when they are all one group. New links are dotted."
+  )
+  add_link_map(edit page, link_map.solved(frame, bought), height: 200)
   for line in [
     "1. {solved.about_leaning()}",
     "2. {solved.about_repair(frame)}",

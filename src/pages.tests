@@ -10,6 +10,7 @@ test "the worksheet shows every square, and the names of the rows and columns" {
   expect shapes.elements(file, "blocked").size == 1 + 1
   expect shapes.elements(file, "pole").size == 17 + 12
   expect ["71", "82", "1", "2", "A", "B", "C"].all(word => shapes.texts(file).has(word))
+  expect shapes.elements(file, "link").is_empty()
   expect file.contains(`width="210mm" height="297mm"`)
 }
 
@@ -18,6 +19,8 @@ test "the key's pictures show the answer" {
   fix = shapes.figures(file)[1]
   expect shapes.segments(fix, "new brace") == [(325, 975, 650, 650), (650, 975, 975, 650)]
   expect shapes.elements(fix, "redundant brace").size == 4
+  expect shapes.elements(file, "link").size == 4
+  expect shapes.segments(file, "new link") == [(750, 0, 450, 300), (750, 0, 750, 300)]
   expect shapes.texts(file).has("2. The cheapest repair costs 3: brace B3 for 1 and C3 for 2.")
 }
 
