@@ -36,6 +36,12 @@ pub fn Frame.cell(self, square: Square) -> Cell? {
   if @has(square) { @cells[square.row][square.column] } else { none }
 }
 
+pub fn Frame.set(edit self, square: Square, cell: Cell) {
+  require @has(square)
+
+  @cells[square.row][square.column] = cell
+}
+
 pub fn Frame.is_for_sale(self, square: Square) -> Bool { @cell(square) is some(:priced(_)) }
 
 // What a brace costs in this square, which is nothing where none can be bought.

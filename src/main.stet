@@ -3,7 +3,8 @@ import cli
 import io
 import system
 import ./answer
-import ./frame { Frame }
+import ./frame { Frame, Side }
+import ./maker { Percent, Recipe }
 import ./pages
 import ./puzzle_text
 
@@ -12,15 +13,27 @@ import ./puzzle_text
 // A puzzle file has a line for each row and a word for each square: / or \ for a brace, x for a
 // blocked square, or the price of adding a brace. Name the file as - to read standard input.
 type Command =
+  | new(New)                               // make a puzzle file
   | solve(puzzle: cli.FileOrDash)          // print the answer in words
   | sheet(puzzle: cli.FileOrDash, Output)  // draw the pupils' worksheet, as SVG
   | key(puzzle: cli.FileOrDash, Output)    // draw the leaning frame and the fix, as SVG
+
+data New {
+  rows: Side = 6,         // how many squares high
+  columns: Side = 7,      // how many squares wide
+  missing: Size?,         // braces that the repair adds: 3 by default, 0 for a rigid frame
+  spare: Size = 1,        // braces that do no extra work, as far as they fit
+  blocked: Percent = 20,  // roughly what percentage of the open squares to block
+  seed: Int?,             // the same seed and options give the same puzzle (default: a random one)
+  out: cli.File?,         // save to this file instead of printing
+}
 
 data Output {
   out: cli.File?,  // save to this file instead of printing
 }
 
 Command is cli.Cli
+New is cli.Cli { out as "-o --out FILE" }
 Output is cli.Cli { out as "-o --out FILE" }
 
 // The ways that a run can fail. Each one holds the message for the user.
@@ -49,8 +62,27 @@ fn draw(puzzle: Path?, out: Path?, page: fn(Frame) -> Text) {
   write(out, page(frame))
 }
 
+// The file begins with a comment that says how to make it again.
+fn new_puzzle(options: New) -> Text {
+  New { rows, columns, spare, blocked, .. } = options
+  most_missing = rows + columns - 1
+  missing = options.missing else min(3, most_missing)
+  if missing > most_missing {
+    fail Failure.bad_input(
+      "--missing can be at most {most_missing}, which is all that this frame needs"
+    )
+  }
+
+  seed = options.seed else Random.below(1_000_000)
+  frame = maker.make(Recipe { rows, columns, missing, spare, blocked }, seed)
+  size = "--rows {rows} --columns {columns}"
+  braces = "--missing {missing} --spare {spare} --blocked {blocked}"
+  "# scaffold new {size} {braces} --seed {seed}\n{puzzle_text.format(frame)}"
+}
+
 fn run(command: Command) {
   match command {
+    :new(options) => write(options.out?.path(), new_puzzle(options))
     :solve(puzzle) => write(none, answer.report(read_frame(puzzle.path())))
     :sheet(puzzle, output) => draw(puzzle.path(), output.out?.path(), pages.sheet)
     :key(puzzle, output) => draw(puzzle.path(), output.out?.path(), pages.key)

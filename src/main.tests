@@ -49,3 +49,24 @@ test "a picture is printed or saved, but never over its puzzle" with scenarios {
     expect run_command("{command} shed.txt -o lost/shed.svg").exit_code == 3
   })
 }
+
+test "a new puzzle's first line makes it again" with scenarios {
+  with_tool(() => {
+    expect run_command("new -o made.txt") == CommandResult {}
+    made = read_file("made.txt") else panic("it wasn't saved")
+    expect run_command(made.lines()[0].trim_prefix("# scaffold ")) == CommandResult { stdout: made }
+    expect run_command("solve made.txt").stdout.contains("The cheapest repair costs")
+  })
+}
+
+test "new refuses a puzzle that can't exist" with scenarios {
+  with_tool(() => {
+    expect run_command("new --rows 2 --columns 2 --missing 4")
+      == refusal("--missing can be at most 3, which is all that this frame needs")
+    for options in ["--rows 0", "--columns -1", "--missing -1", "--spare -1", "--blocked 101"] {
+      expect run_command("new {options}").exit_code == 2
+    }
+
+    expect run_command("new --rows 1 --columns 1").exit_code == 0
+  })
+}

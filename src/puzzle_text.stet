@@ -1,4 +1,4 @@
-// Reads a puzzle file, which has a line for each row and a word for each square.
+// Reads and writes a puzzle file, which has a line for each row and a word for each square.
 import ./frame { Cell, Frame, Price, Side }
 
 pub type Problem =
@@ -49,4 +49,17 @@ pub fn parse(text: Str) -> Frame {
   rows = Side.of(cells.size) else fail Problem.too_large
   columns = Side.of(top.size) else fail Problem.too_large
   Frame { rows, columns, cells }
+}
+
+fn cell_word(cell: Cell) -> Text {
+  match cell {
+    :braced(:rising) => "/"
+    :braced(:falling) => "\\"
+    :blocked => "x"
+    :priced(price) => "{price}"
+  }
+}
+
+pub fn format(frame: Frame) -> Text {
+  frame.cells.map(row => row.map(cell_word).join(" ") + "\n").join("")
 }

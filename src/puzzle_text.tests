@@ -1,3 +1,5 @@
+import ./model { SmallSide }
+
 test "reads each kind of square, and skips comments and blank lines" {
   read = parse("\u{feff}# A title\r\n\r\n/ \\\t12 # the top row\r\n x  X 0")
   expect (read.rows, read.columns) == (2, 3)
@@ -17,4 +19,9 @@ expect parse("1 2\n1") fails :uneven_row(2, 1, 2)
 
 test "any text is read or refused, without a panic" (text: Text) {
   _ = parse(text) catch _ { return }
+}
+
+test "what's written reads back" (rows: SmallSide, columns: SmallSide, seed: Int) {
+  written = model.small_frame(rows, columns, seed)
+  expect parse(format(written)) == written
 }

@@ -1,0 +1,120 @@
+// Makes a puzzle by planning its answer first, and then pricing every other square to lose to it.
+import random { Rng }
+import ./frame { Cell, Frame, Price, Side, Square }
+import ./links { Links }
+
+pub type Percent = Int where 0 <= it <= 100
+
+// `missing` is how many braces the repair adds. `spare` is the most that can be taken out at once:
+// there are fewer if the groups have no room for them. `blocked` is each open square's chance.
+pub data Recipe { rows: Side, columns: Side, missing: Size, spare: Size, blocked: Percent }
+  where missing < rows + columns
+
+// A square that could stand in for a planned one costs up to `price_spread` more, so every price is
+// one digit. The planned prices have to be in rising order.
+const planned_prices: List<Price> = [2, 3, 4, 5, 6]
+const highest_price = 9
+const price_spread = 3
+const highest_lure = 2
+
+fn shuffled<T: Copy>(edit rng: Rng, items: [T]) -> List<T> {
+  var mixed = copy items
+  rng.shuffle(edit mixed)
+  mixed
+}
+
+// Shuffles the squares, and puts first those whose row and column are in the same team. Braces that
+// are taken in this order leave no row or column bare if they can help it, since a bare one would
+// give the answer away.
+fn in_team_order(edit rng: Rng, frame: Frame, missing: Size) -> List<Square> {
+  teams = Side(min(missing + 1, min(frame.rows, frame.columns)))
+
+  // Rows and columns join a team in pairs. The first pairs start the teams, and each later one
+  // makes room for a spare brace or a lure.
+  pairs = List.filled_by(max(frame.rows, frame.columns), at => if at < teams {
+    at
+  } else {
+    rng.below(teams)
+  })
+
+  row_teams = shuffled(edit rng, pairs[..frame.rows])
+  column_teams = shuffled(edit rng, pairs[..frame.columns])
+  var squares = frame.squares()
+  rng.shuffle(edit squares)
+  squares.sort_by_int(square => Int(row_teams[square.row] != column_teams[square.column]))
+  squares
+}
+
+fn any_brace(edit rng: Rng) -> Cell {
+  :braced(if rng.chance(0.5) { :rising } else { :falling })
+}
+
+// The same recipe and seed always give the same puzzle.
+pub fn make(recipe: Recipe, seed: Int) -> Frame {
+  Recipe { rows, columns, missing, spare, blocked } = recipe
+  var rng = random.new(seed)
+
+  // A square stays blocked unless it's given a brace or a price below.
+  var frame = Frame { rows, columns, cells: List.filled(rows, List.filled(columns, Cell.blocked)) }
+  squares = in_team_order(edit rng, frame, missing)
+
+  // These would make the frame rigid with nothing to spare. The last few are left for the pupil.
+  skeleton = links.needed([], squares)
+  given = skeleton[..skeleton.size - missing]
+  planned = skeleton[skeleton.size - missing..]
+  for square in given { frame.set(square, any_brace(edit rng)) }
+
+  var joined = Links.of(given), spare_left = spare, open = List<Square>()
+  in_skeleton = Set.of(skeleton)
+  for square in squares {
+    if in_skeleton.has(square) { continue }
+    if spare_left > 0 and joined.is_held(square) {
+      frame.set(square, any_brace(edit rng))
+      spare_left -= 1
+    } else if open.is_empty() or rng.below(100) >= blocked {
+      // The first is never blocked, since it's the likeliest lure.
+      open.push(square)
+    }
+  }
+
+  // A square that's held already is no use, so a low price there is a lure. In a rigid frame they
+  // all are, and a page of low prices would give that away.
+  highest = if missing == 0 { highest_price } else { highest_lure }
+  price_held(edit frame, edit joined, edit open, edit rng, 1, highest)
+
+  // Every other square costs more than each planned one that it could stand in for. The planned
+  // prices differ as far as they can, so that some of those others undercut a later planned one.
+  prices = shuffled(edit rng, planned_prices)
+  for price in planned_prices {
+    for at, square in planned {
+      if prices[at % prices.size] != price { continue }
+      frame.set(square, :priced(price))
+      joined.add(square)
+    }
+
+    price_held(edit frame, edit joined, edit open, edit rng, price + 1, price + price_spread)
+  }
+
+  frame
+}
+
+// Gives a price to each open square that the links now hold, and takes it off the list.
+fn price_held(
+  edit frame: Frame,
+  edit joined: Links,
+  edit open: List<Square>,
+  edit rng: Rng,
+  low: Price,
+  high: Price,
+) {
+  var loose = List<Square>()
+  for square in open {
+    if joined.is_held(square) {
+      frame.set(square, :priced(rng.between(low, high)))
+    } else {
+      loose.push(square)
+    }
+  }
+
+  open = loose
+}
