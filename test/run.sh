@@ -5,3 +5,11 @@ set -eu
 printf '/ / 4\n/ \\ x\n3 1 2\n' > shed.txt
 "$PROGRAM" solve shed.txt > answer.txt
 grep -q 'The frame can lean' answer.txt
+grep -q 'costs 3: brace B3 for 1 and C3 for 2' answer.txt
+
+"$PROGRAM" new --seed 7 -o puzzle.txt
+"$PROGRAM" sheet puzzle.txt -o sheet.svg
+"$PROGRAM" key puzzle.txt -o key.svg
+grep -q 'Can this frame lean' sheet.svg
+grep -q 'How it leans' key.svg
+"$PROGRAM" new --seed 7 | "$PROGRAM" key - | cmp - key.svg

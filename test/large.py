@@ -1,0 +1,39 @@
+#!/usr/bin/env python3
+# Runs large frames through each command, and measures the key with a real XML parser.
+import os
+import subprocess
+import xml.etree.ElementTree as tree
+
+SVG = "{http://www.w3.org/2000/svg}"
+
+
+def scaffold(command):
+    program = [os.environ["PROGRAM"], *command.split()]
+    return subprocess.run(program, check=True, stdout=subprocess.PIPE, text=True).stdout
+
+
+def lengths_squared(figure, kind):
+    return [
+        (int(line.get("x2")) - int(line.get("x1"))) ** 2
+        + (int(line.get("y2")) - int(line.get("y1"))) ** 2
+        for line in figure.iter(SVG + "line")
+        if line.get("class") == kind
+    ]
+
+
+for rows, columns, missing in [(150, 200, 40), (1, 5000, 7), (5000, 1, 5000)]:
+    scaffold(f"new --rows {rows} --columns {columns} --missing {missing} --seed 1 -o puzzle.txt")
+    with open("puzzle.txt") as puzzle:
+        braces = sum(word in ("/", "\\") for word in puzzle.read().split())
+
+    assert scaffold("solve puzzle.txt").count(" for ") == missing
+    tree.fromstring(scaffold("sheet puzzle.txt"))
+
+    leaning, fixed = tree.fromstring(scaffold("key puzzle.txt")).findall(SVG + "svg")[:2]
+    assert lengths_squared(leaning, "pole") == [325**2] * (2 * rows * columns + rows + columns)
+    assert lengths_squared(leaning, "brace") == [2 * 325**2] * braces
+    assert len(lengths_squared(fixed, "new brace")) == missing
+
+scaffold("new --rows 1000 --columns 1000 --missing 100 --spare 5000 --seed 1 -o puzzle.txt")
+answer = scaffold("solve puzzle.txt")
+assert answer.count(" for ") == 100 and "At most 5000 can go at once" in answer
