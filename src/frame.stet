@@ -55,15 +55,7 @@ pub fn Frame.squares(self) -> List<Square> {
 
   var squares = List<Square>()
   for row in 0..@rows {
-    invariant every square: Square { squares.has(square) == (@has(square) and square.row < row) }
-
-    for column in 0..@columns {
-      invariant every square: Square {
-        squares.has(square) == (@has(square) and (square.row, square.column) < (row, column))
-      }
-
-      squares.push(Square { row, column })
-    }
+    for column in 0..@columns { squares.push(Square { row, column }) }
   }
 
   squares

@@ -33,12 +33,7 @@ fn number_all(edit seen: List<Size>, roots: [Size]) -> List<Size> {
   claim every at in 0..roots.size { seen.find(roots[at]) == result[at] }
 
   var numbers = List<Size>()
-  for done, root in roots {
-    invariant (old seen).is_prefix_of(seen) and numbers.size == done
-    invariant every at in 0..done { seen.find(roots[at]) == numbers[at] }
-
-    numbers.push(number(edit seen, root))
-  }
+  for root in roots { numbers.push(number(edit seen, root)) }
 
   numbers
 }

@@ -43,11 +43,7 @@ pub fn Links.of(braces: [Square]) -> Links {
   claim result.braces == braces
 
   var links = Links { sets: graph.UnionFind.new(), braces: proof_only([]) }
-  for at, brace in braces {
-    invariant links.braces == braces[..at]
-
-    links.add(brace)
-  }
+  for brace in braces { links.add(brace) }
 
   links
 }
@@ -106,11 +102,9 @@ pub fn needed(braces: [Square], candidates: [Square]) -> List<Square> {
   claim every k in 0..result.size { is_first_loose(braces + result[..k], candidates, result[k]) }
 
   var links = Links.of(braces), kept = List<Square>()
-  for at, candidate in candidates {
+  for candidate in candidates {
     invariant links.braces == braces + kept
     invariant every square in kept { candidates.has(square) }
-    invariant holds_all(links.braces, candidates[..at])
-    invariant every k in 0..kept.size { is_first_loose(braces + kept[..k], candidates, kept[k]) }
 
     if not links.is_held(candidate) {
       links.add(candidate)

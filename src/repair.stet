@@ -47,6 +47,7 @@ pub fn cheapest(frame: Frame) -> Repair? {
   offers.sort_by_int(square => frame.price(square))
   squares = links.needed(braces, offers)
 
+  // The offers are in order of price, so the first loose one is always the cheapest loose one.
   prove is_greedy(frame, braces, squares)
   prove every rival: List<Square> {
     if is_repair(frame, braces, rival) {

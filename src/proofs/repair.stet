@@ -53,7 +53,6 @@ proof fn trade(braces: [Square], rival: [Square], square: Square, at: Int) {
   links.more_hold_as_much(before, braces)
   links.more_hold_as_much(traded, before + [square])
   links.each_brace_holds(traded)
-  prove every brace in braces + rival { brace == rival[at] or traded.has(brace) }
   links.holds_as_much(traded, braces + rival)
 }
 
@@ -64,16 +63,9 @@ proof fn greedy_is_cheapest(frame: Frame, braces: [Square], chosen: [Square], ri
   claim total_price(frame, chosen) <= total_price(frame, rival)
 
   if chosen.first() is some(first) {
-    prove is_best_buy(frame, braces + chosen[..0], first)
     at = turning_point(braces, rival, first)
     trade(braces, rival, first, at)
-    prove every k in 0..chosen.size - 1 {
-      is_best_buy(frame, braces + [first] + chosen[1..][..k], chosen[1..][k])
-    } by {
-      prove braces + [first] + chosen[1..][..k] == braces + chosen[..k + 1]
-    }
 
     greedy_is_cheapest(frame, braces + [first], chosen[1..], rival.without(at))
-    sum_without(rival, at, square => frame.price(square))
   }
 }
