@@ -16,3 +16,17 @@
    frame that can lean is really drawn leaning.
 6. A brace is called redundant exactly when the frame is as stiff without it.
 7. Every puzzle that the program makes can be solved, and has just one cheapest repair.
+
+## Other rules
+- If a hand-written puzzle has several cheapest repairs, the answer gives just one: of two squares
+  at one price, it prefers the earlier in reading order. A pupil's repair at the same cost is right too.
+- A price may be 0, but a free brace is only added if it's needed.
+- A puzzle that can't be repaired isn't an error. The answer says so, and the key still shows it leaning.
+- The leaning picture holds still the group of linked rows and columns that has the most columns,
+  in front of a gray outline of the upright frame. The other groups share seven tilts and seven
+  colors, so with more than eight groups some look alike, and a loose square may be drawn square.
+- A new puzzle's first line is a comment with the command that makes it again. Its prices are 1 to 9.
+- `--spare` gives fewer braces than it asks for if the groups have no squares left for them.
+- A picture is never saved over the puzzle file that's named as its input. Any other file is replaced.
+- Pictures are scaled to fit A4, and the key's page grows longer if its answers need the room.
+- A side can have up to 2^30 squares, so in practice memory is the only limit on a frame's size.

@@ -1,3 +1,46 @@
 # Will the Scaffold Stand
 
-Makes bracing puzzles: can a grid of hinged poles lean, and where should diagonals be added?
+Makes puzzles about why triangles make frames stiff. A flat grid of hinged poles has diagonal braces
+in some squares. Can it lean? Where would you add braces, at the lowest cost? Which braces are
+redundant? Each brace links its row to its column, and the frame is rigid when they're all linked.
+
+## Running it
+Build it with `stet release -o out/scaffold`. Then:
+
+    out/scaffold new --seed 7 -o puzzle.txt       # make a puzzle
+    out/scaffold sheet puzzle.txt -o sheet.svg    # the pupils' A4 worksheet
+    out/scaffold key puzzle.txt -o key.svg        # the key: how it leans, the fix and the links
+    out/scaffold solve puzzle.txt                 # the answer in words
+
+`new` also takes `--rows`, `--columns`, `--missing` (how many braces the repair adds, so 0 makes a
+rigid frame), `--spare` and `--blocked`, which `out/scaffold new --help` explains. Without `-o`, a
+command prints what it makes.
+
+You can write a puzzle yourself, with a line for each row and a word for each square: `/` or `\` for
+a brace, `x` for a blocked square, or a whole-number price. `#` starts a comment, and the file `-` is
+standard input. Columns are lettered from the left, and rows are numbered from the top.
+
+    $ printf '%s\n' '/ / 4' '/ \ x' '3 1 2' | out/scaffold solve -
+    The frame can lean.
+    The cheapest repair costs 3: brace B3 for 1 and C3 for 2.
+    The redundant braces are A1, B1, A2 and B2. Any one of them can go, but only one.
+
+The exit code is 2 for a bad option or puzzle, and 3 if the output can't be written.
+
+## What's proved
+These hold for every frame, once it has been read:
+- It's found to be rigid exactly when its braces link all its rows and columns.
+- The repair makes it rigid, uses only squares that have a price, and costs the sum of those prices.
+  No other repair costs less, and one is found whenever any exists.
+- A brace is found to be redundant exactly when the other braces hold every square that was held
+  with it. The braces that are said to be able to go at once can do so without loosening anything.
+- Where the leaning joints are worked out, every pole keeps its exact length and every braced square
+  stays square. If the frame can lean, at least one square is out of shape.
+
+## What's only tested
+- That linked rows and columns really mean a stiff frame. On frames of up to 4 by 4, every answer is
+  compared with a model of bars and joints that knows nothing of links.
+- That no more braces could go at once than the answer says.
+- That a new puzzle follows its options, can be solved, and has just one cheapest repair.
+- Reading and writing puzzle files, the wording of answers, and turning joints into SVG. The tests
+  measure every pole and brace of the leaning picture in the SVG itself.
