@@ -16,6 +16,7 @@
    frame that can lean is really drawn leaning.
 6. A brace is called redundant exactly when the frame is as stiff without it.
 7. Every puzzle that the program makes can be solved, and has just one cheapest repair.
+8. The command on a saved puzzle's first line makes that same puzzle, in every later version too.
 
 ## Other rules
 - If a hand-written puzzle has several cheapest repairs, the answer gives just one: of two squares

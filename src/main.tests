@@ -59,6 +59,69 @@ test "a new puzzle's first line makes it again" with scenarios {
   })
 }
 
+// Teachers have saved files like these, so a change to the maker mustn't change any of them.
+const saved_puzzles: List<Text> = [
+  """
+    # scaffold new --rows 6 --columns 7 --missing 3 --spare 1 --blocked 20 --seed 7
+    / / x 5 8 x x
+    5 5 8 2 x 8 \\
+    7 9 5 8 x / 8
+    8 x \\ 7 \\ 3 7
+    4 2 x \\ 9 9 \\
+    \\ \\ 9 5 6 8 3
+
+    """,
+  """
+    # scaffold new --rows 3 --columns 4 --missing 0 --spare 2 --blocked 0 --seed -5
+    9 \\ \\ 8
+    \\ / 5 \\
+    / \\ 1 /
+
+    """,
+  """
+    # scaffold new --rows 5 --columns 3 --missing 7 --spare 3 --blocked 50 --seed 9223372036854775807
+    3 5 7
+    3 6 8
+    9 6 7
+    x 4 2
+    x x 2
+
+    """,
+  """
+    # scaffold new --rows 4 --columns 9 --missing 2 --spare 4 --blocked 100 --seed 0
+    x x / x x x x \\ x
+    / / 4 x x x \\ x /
+    x x 2 \\ \\ / x x x
+    7 x x / / \\ x x x
+
+    """,
+]
+
+test "a saved puzzle's first line still makes that puzzle" with scenarios {
+  with_tool(() => {
+    for saved in saved_puzzles {
+      command = saved.lines()[0].trim_prefix("# scaffold ")
+      expect run_command(command) == CommandResult { stdout: saved }
+    }
+
+    expect run_command("new --seed 7") == CommandResult { stdout: saved_puzzles[0] }
+  })
+}
+
+// This catches a change that only some seeds or sizes would show.
+test "300 more seeds still make the puzzles that they always have" {
+  var checksum = 0
+  for seed in 0..300 {
+    rows = Side(1 + seed % 9)
+    columns = Side(1 + seed % 11)
+    missing = seed % 13 % (rows + columns)
+    options = New { rows, columns, missing, spare: seed % 4, blocked: seed % 101, seed, out: none }
+    for byte in new_puzzle(options).bytes { checksum = (checksum * 257 + byte) % 1_000_000_007 }
+  }
+
+  expect checksum == 569_358_261
+}
+
 test "new refuses a puzzle that can't exist" with scenarios {
   with_tool(() => {
     expect run_command("new --rows 2 --columns 2 --missing 4")
