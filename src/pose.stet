@@ -42,12 +42,20 @@ fn Tilt.downward(self) -> Point { Point { x: -@drop, y: @run } }
 // The joints down the frame's left side and along its top, which both start at (0, 0).
 pub data Pose { side: List<Point>, top: List<Point> }
 
+// Where a joint is. The claims below use these and not `joint`, since they can't overflow.
+pub spec fn Pose.x(self, at: (Int, Int)) -> Int { @side[at.0].x + @top[at.1].x }
+pub spec fn Pose.y(self, at: (Int, Int)) -> Int { @side[at.0].y + @top[at.1].y }
+
 // The joint at the top left corner of this square, which may be just past the last row or column.
-pub fn Pose.joint(self, row: Int, column: Int) -> Point { @side[row].plus(@top[column]) }
+pub fn Pose.joint(self, row: Int, column: Int) -> Point {
+  claim result.x == @x((row, column)) and result.y == @y((row, column))
+
+  @side[row].plus(@top[column])
+}
 
 spec fn Pose.distance_squared(self, from: (Int, Int), to: (Int, Int)) -> Int {
-  across = @joint(to.0, to.1).x - @joint(from.0, from.1).x
-  down = @joint(to.0, to.1).y - @joint(from.0, from.1).y
+  across = @x(to) - @x(from)
+  down = @y(to) - @y(from)
   across * across + down * down
 }
 
