@@ -9,6 +9,12 @@ import ./frame { Frame, Index, Square }
 pub fn row_line(row: Index) -> Size { 2 * row }
 pub fn column_line(column: Index) -> Size { 2 * column + 1 }
 
+// The code and its claims share those numbers, so this checks that no two lines have the same one.
+pub proof fn lines_differ(a: Index, b: Index) {
+  claim row_line(a) != column_line(b)
+  claim a == b or (row_line(a) != row_line(b) and column_line(a) != column_line(b))
+}
+
 // The group that these braces put a line in, which is named after its lowest line.
 pub spec fn group(braces: [Square], line: Int) -> Int {
   last = braces.last() else return line
