@@ -41,6 +41,11 @@ pub spec fn is_rigid(frame: Frame, braces: [Square]) -> Bool {
   }
 }
 
+// As these squares are braced in order, each one is still loose when its turn comes.
+pub spec fn is_lean(braces: [Square], added: [Square]) -> Bool {
+  every k in 0..added.size { not holds(braces + added[..k], added[k]) }
+}
+
 // The groups that some braces make.
 pub type Links { sets: graph.UnionFind, pub readonly braces: ProofOnly<List<Square>> }
   claim every line: Int { @sets.smallest_in_set(line) == group(@braces, line) }
@@ -104,7 +109,7 @@ pub spec fn is_first_loose(braces: [Square], candidates: [Square], square: Squar
 // already hold.
 pub fn needed(braces: [Square], candidates: [Square]) -> List<Square> {
   claim every square in result { candidates.has(square) }
-  claim holds_all(braces + result, candidates)
+  claim holds_all(braces + result, candidates) and is_lean(braces, result)
   claim every k in 0..result.size { is_first_loose(braces + result[..k], candidates, result[k]) }
 
   var links = Links.of(braces), kept = List<Square>()

@@ -1,7 +1,7 @@
 // Finds the cheapest braces that make a frame rigid, by Kruskal's algorithm.
 part proofs/repair
 
-import ./frame { Frame, Square }
+import ./frame { Frame, Square, in_reading_order }
 import ./links { Links, holds, holds_all, is_rigid }
 
 // The squares to brace, cheapest first. The cost is wider than a price, so it can't overflow.
@@ -14,6 +14,37 @@ pub spec fn is_repair(frame: Frame, braces: [Square], added: [Square]) -> Bool {
 
 pub spec fn total_price(frame: Frame, squares: [Square]) -> Int {
   squares.sum(square => frame.price(square))
+}
+
+// It's cheaper, or else it has the same price and is earlier in reading order.
+pub spec fn is_preferred(frame: Frame, square: Square, other: Square) -> Bool {
+  frame.price(square) < frame.price(other)
+    or (frame.price(square) == frame.price(other) and square.is_before(other))
+}
+
+// No square is in such a list twice.
+pub spec fn in_order_of_preference(frame: Frame, squares: [Square]) -> Bool {
+  every j in 0..squares.size {
+    every i in 0..j { is_preferred(frame, squares[i], squares[j]) }
+  }
+}
+
+// The square isn't held yet, and it's preferred to every other one for sale that isn't.
+pub spec fn is_best_buy(frame: Frame, braces: [Square], square: Square) -> Bool {
+  not holds(braces, square) and every other: Square {
+    if other != square and frame.is_for_sale(other) and not holds(braces, other) {
+      is_preferred(frame, square, other)
+    }
+  }
+}
+
+pub spec fn is_greedy(frame: Frame, braces: [Square], chosen: [Square]) -> Bool {
+  every k in 0..chosen.size { is_best_buy(frame, braces + chosen[..k], chosen[k]) }
+}
+
+// Without any one of these squares, the frame could lean.
+pub spec fn needs_each(frame: Frame, braces: [Square], added: [Square]) -> Bool {
+  every at in 0..added.size { not is_rigid(frame, braces + added.without(at)) }
 }
 
 pub fn cost_of(frame: Frame, squares: [Square]) -> i128 {
@@ -42,13 +73,29 @@ pub fn cheapest(frame: Frame) -> Repair? {
     every square in repair.squares { frame.cell(square) is some(:priced(_)) }
   }
 
+  // Nobody adds a brace that isn't needed, even a free one.
+  claim if result is some(repair) { needs_each(frame, frame.braces(), repair.squares) }
+
+  // Ties go by reading order. The squares are listed cheapest first, and none of them twice.
+  claim if result is some(repair) {
+    is_greedy(frame, frame.braces(), repair.squares)
+      and in_order_of_preference(frame, repair.squares)
+  }
+
   braces = frame.braces()
   var offers = frame.offers()
+  spec unsorted = offers
   offers.sort_by_int(square => frame.price(square))
+  proof sorted_by_preference(frame, unsorted, offers)
   squares = links.needed(braces, offers)
 
-  // The offers are in order of price, so the first loose one is always the cheapest loose one.
+  // The offers are in order of preference, so the first loose one is always the best loose one.
   prove is_greedy(frame, braces, squares)
+  proof greedy_is_in_order(frame, braces, squares)
+  prove every at in 0..squares.size { not is_rigid(frame, braces + squares.without(at)) } by {
+    links.none_is_spare(braces, squares, at)
+  }
+
   prove every rival: List<Square> {
     if is_repair(frame, braces, rival) {
       is_rigid(frame, braces + squares) and total_price(frame, squares) <= total_price(frame, rival)

@@ -47,3 +47,62 @@ pub proof fn more_hold_as_much(more: [Square], fewer: [Square]) {
   each_brace_holds(more)
   holds_as_much(more, fewer)
 }
+
+// As the rival's squares are braced in order, the position of the one that makes `square` held.
+pub spec fn turning_point(braces: [Square], rival: [Square], square: Square) -> Int {
+  claim if not holds(braces, square) and holds(braces + rival, square) {
+    0 <= result < rival.size
+      and not holds(braces + rival[..result], square)
+      and holds(braces + rival[..result] + [rival[result]], square)
+  }
+
+  if rival.is_empty() { return 0 }
+  earlier = rival[..rival.size - 1]
+  if holds(braces + earlier, square) {
+    turning_point(braces, earlier, square)
+  } else {
+    earlier.size
+  }
+}
+
+// If bracing one square makes another held, then bracing the other would make the first held.
+proof fn either_holds_the_other(braces: [Square], one: Square, other: Square) {
+  require not holds(braces, other), holds(braces + [one], other)
+  claim not holds(braces, one) and holds(braces + [other], one)
+}
+
+// Trading the square at the turning point for `square` loses no stiffness.
+pub proof fn trade(braces: [Square], rival: [Square], square: Square, at: Int) {
+  require not holds(braces, square), holds(braces + rival, square)
+  require at == turning_point(braces, rival, square)
+  claim 0 <= at < rival.size and not holds(braces, rival[at])
+  claim every other: Square {
+    if holds(braces + rival, other) { holds(braces + [square] + rival.without(at), other) }
+  }
+
+  before = braces + rival[..at]
+  traded = braces + [square] + rival.without(at)
+  either_holds_the_other(before, rival[at], square)
+  more_hold_as_much(before, braces)
+  more_hold_as_much(traded, before + [square])
+  each_brace_holds(traded)
+  holds_as_much(traded, braces + rival)
+}
+
+// Each one was needed when it was added, and so it's still needed beside those that came later.
+pub proof fn none_is_spare(braces: [Square], added: [Square], at: Int) {
+  require is_lean(braces, added), 0 <= at < added.size
+  decreases added.size
+  claim not holds(braces + added.without(at), added[at])
+
+  earlier = added[..added.size - 1]
+  if at < earlier.size {
+    others = braces + earlier.without(at)
+    none_is_spare(braces, earlier, at)
+    prove braces + added.without(at) == others + [added[earlier.size]]
+    if holds(others + [added[earlier.size]], added[at]) {
+      either_holds_the_other(others, added[earlier.size], added[at])
+      more_hold_as_much(braces + earlier, others + [added[at]])
+    }
+  }
+}
