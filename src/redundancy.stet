@@ -1,5 +1,7 @@
 // Finds the braces that the frame could do without.
-import ./frame { Frame, Square }
+part proofs/redundancy
+
+import ./frame { Frame, Square, in_reading_order }
 import ./links { Links, holds }
 
 pub data Redundancy {
@@ -20,14 +22,16 @@ pub spec fn is_as_stiff(left: [Square], braces: [Square]) -> Bool {
   }
 }
 
-proof fn spare_if_others_hold_it(braces: [Square], brace: Square) {
-  require braces.has(brace)
-  claim is_as_stiff(all_but(braces, brace), braces) == holds(all_but(braces, brace), brace)
+// Taking out all of these braces at once loosens nothing.
+pub spec fn can_go(braces: [Square], gone: [Square]) -> Bool {
+  is_as_stiff(braces.filter(brace => not gone.has(brace)), braces)
+}
 
-  others = all_but(braces, brace)
-  links.each_brace_holds(braces)
-  links.each_brace_holds(others)
-  if holds(others, brace) { links.holds_as_much(others, braces) }
+// No more than this many of the braces can go at once, whichever are chosen.
+pub spec fn is_most(braces: [Square], most: Int) -> Bool {
+  every gone: List<Square> {
+    if can_go(braces, gone) { braces.count(brace => gone.has(brace)) <= most }
+  }
 }
 
 // The braces, split so that `skeleton` holds all that they hold, with none to spare. `backup` does
@@ -40,6 +44,7 @@ spec fn Layers.are_of(self, braces: [Square]) -> Bool {
     and (every brace in @skeleton { braces.has(brace) })
     and (every brace in @backup { braces.has(brace) and not @skeleton.has(brace) })
     and links.holds_all(@skeleton, braces)
+    and links.is_lean([], @skeleton)
     and (every brace in braces { @skeleton.has(brace) or holds(@backup, brace) })
 }
 
@@ -50,24 +55,6 @@ fn Layers.of(braces: [Square]) -> Layers {
   in_skeleton = Set.of(skeleton)
   backup = links.needed([], braces.filter(brace => not in_skeleton.has(brace)))
   Layers { skeleton, in_skeleton, backup }
-}
-
-proof fn layers_decide(layers: Layers, braces: [Square], brace: Square) {
-  require layers.are_of(braces), braces.has(brace)
-  claim holds(all_but(braces, brace), brace)
-    == (not layers.skeleton.has(brace)
-      or holds(all_but(layers.skeleton, brace) + layers.backup, brace))
-
-  others = all_but(braces, brace)
-  if layers.skeleton.has(brace) {
-    few = all_but(layers.skeleton, brace) + layers.backup
-    links.more_hold_as_much(others, few)
-    links.more_hold_as_much(few, layers.backup)
-    links.each_brace_holds(few)
-    links.holds_as_much(few, others)
-  } else {
-    links.more_hold_as_much(others, layers.skeleton)
-  }
 }
 
 fn Layers.can_spare(self, brace: Square) -> Bool {
@@ -87,8 +74,13 @@ pub fn find(frame: Frame) -> Redundancy {
         and is_as_stiff(all_but(frame.braces(), square), frame.braces()))
   }
 
-  // Taking out all the removable braces at once loosens nothing.
-  claim is_as_stiff(frame.braces().filter(brace => not result.removable.has(brace)), frame.braces())
+  // The removable braces can all go at once, and no larger set could.
+  claim can_go(frame.braces(), result.removable) and is_most(frame.braces(), result.removable.size)
+
+  // They're among the redundant ones, and there's one if any is redundant. None is named twice.
+  claim every brace in result.removable { result.redundant.has(brace) }
+  claim result.removable.is_empty() == result.redundant.is_empty()
+  claim in_reading_order(result.redundant) and in_reading_order(result.removable)
 
   braces = frame.braces()
   layers = Layers.of(braces)
@@ -99,6 +91,8 @@ pub fn find(frame: Frame) -> Redundancy {
         == (braces[..at].has(square) and is_as_stiff(all_but(braces, square), braces))
     }
 
+    invariant in_reading_order(redundant)
+
     proof spare_if_others_hold_it(braces, brace)
     proof layers_decide(layers, braces, brace)
     if layers.can_spare(brace) { redundant.push(brace) }
@@ -108,5 +102,12 @@ pub fn find(frame: Frame) -> Redundancy {
   spec left = braces.filter(brace => not removable.has(brace))
   proof links.more_hold_as_much(left, layers.skeleton)
   proof links.holds_as_much(left, braces)
+  proof skeleton_leaves_most(layers, braces)
+  prove every brace in removable { redundant.has(brace) } by {
+    spare_if_others_hold_it(braces, brace)
+    layers_decide(layers, braces, brace)
+  }
+
+  proof if redundant.first() is some(brace) { one_can_go(braces, brace, removable.size) }
   Redundancy { redundant, removable }
 }

@@ -106,3 +106,16 @@ pub proof fn none_is_spare(braces: [Square], added: [Square], at: Int) {
     }
   }
 }
+
+// Whatever holds all of a lean list has at least as many squares, since each can be traded for one.
+pub proof fn lean_is_fewest(braces: [Square], lean: [Square], rival: [Square]) {
+  require is_lean(braces, lean), holds_all(braces + rival, lean)
+  decreases lean.size
+  claim lean.size <= rival.size
+
+  if lean.first() is some(first) {
+    at = turning_point(braces, rival, first)
+    trade(braces, rival, first, at)
+    lean_is_fewest(braces + [first], lean[1..], rival.without(at))
+  }
+}
