@@ -1,12 +1,45 @@
 // The answer to a puzzle, and how it's put in words.
 import ./frame { Frame, Square }
-import ./links
-import ./redundancy { Redundancy }
-import ./repair { Repair }
+import ./links { is_rigid }
+import ./redundancy { Redundancy, all_but, can_go, is_as_stiff, is_most }
+import ./repair { Repair, is_repair, needs_each, total_price }
 
 pub data Answer { stands: Bool, repair: Repair?, redundancy: Redundancy }
 
+// The words and the key's pictures all show this answer, so its claims are the rules of NOTES.md.
 pub fn solve(frame: Frame) -> Answer {
+  spec braces = frame.braces()
+  claim result.stands == is_rigid(frame, braces)
+
+  // The repair works, uses only squares for sale, and needs each. Its cost is their prices' sum.
+  claim if result.repair is some(fix) {
+    is_repair(frame, braces, fix.squares)
+      and needs_each(frame, braces, fix.squares)
+      and fix.cost == total_price(frame, fix.squares)
+  }
+
+  // If a pupil finds a repair, the answer has one that costs no more.
+  claim every rival: List<Square> {
+    if is_repair(frame, braces, rival) {
+      result.repair is some(fix) and fix.cost <= total_price(frame, rival)
+    }
+  }
+
+  claim every square: Square {
+    result.redundancy.redundant.has(square)
+      == (braces.has(square) and is_as_stiff(all_but(braces, square), braces))
+  }
+
+  claim can_go(braces, result.redundancy.removable)
+    and is_most(braces, result.redundancy.removable.size)
+
+  // The parts never contradict each other, as in "The frame can lean. It needs no repair."
+  claim result.stands == (result.repair is some(fix) and fix.squares.is_empty())
+  claim result.redundancy.removable.is_empty() == result.redundancy.redundant.is_empty()
+
+  // Ties and the order of each list are as those two functions claim.
+  claim result.repair == repair.cheapest(frame) and result.redundancy == redundancy.find(frame)
+
   Answer {
     stands: links.stands(frame),
     repair: repair.cheapest(frame),

@@ -76,6 +76,9 @@ pub fn cheapest(frame: Frame) -> Repair? {
   // Nobody adds a brace that isn't needed, even a free one.
   claim if result is some(repair) { needs_each(frame, frame.braces(), repair.squares) }
 
+  // Only a rigid frame has an empty repair, and it has no other.
+  claim is_rigid(frame, frame.braces()) == (result is some(repair) and repair.squares.is_empty())
+
   // Ties go by reading order. The squares are listed cheapest first, and none of them twice.
   claim if result is some(repair) {
     is_greedy(frame, frame.braces(), repair.squares)
@@ -104,6 +107,11 @@ pub fn cheapest(frame: Frame) -> Repair? {
     greedy_is_cheapest(frame, braces, squares, rival)
     links.each_brace_holds(braces + squares)
     links.holds_as_much(braces + squares, braces + rival)
+  }
+
+  // A rigid frame has no loose square, so nothing was bought for it.
+  prove if is_rigid(frame, braces) { squares.is_empty() and is_rigid(frame, braces + squares) } by {
+    prove squares.is_empty() or not holds(braces, squares[0])
   }
 
   var repaired = Links.of(braces + squares)
