@@ -1,4 +1,5 @@
 import ./model { SmallSide }
+import ./plain { Columns, Rows }
 
 test "reads each kind of square, and skips comments and blank lines" {
   read = parse("\u{feff}# A title\r\n\r\n/ \\\t12 # the top row\r\n x  X 0")
@@ -23,5 +24,10 @@ test "any text is read or refused, without a panic" (text: Text) {
 
 test "what's written reads back" (rows: SmallSide, columns: SmallSide, seed: Int) {
   written = model.small_frame(rows, columns, seed)
+  expect parse(format(written)) == written
+}
+
+test "wide frames and long prices read back too" (rows: Rows, columns: Columns, seed: Int) {
+  written = plain.any_frame(rows, columns, seed)
   expect parse(format(written)) == written
 }

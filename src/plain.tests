@@ -1,0 +1,91 @@
+// Frames of a printed puzzle's size and more, and slow, obvious answers for them. The bars and
+// joints of model.tests are too slow at this size. This calls none of the program's functions.
+import random
+import ./frame { Cell, Frame, Square }
+import ./model
+
+// There can be enough for two digits in a row's name, and two letters in a column's.
+pub type Rows = Int where 1 <= it <= 12
+pub type Columns = Int where 1 <= it <= 30
+
+// Draws a frame from a seed. Rigid frames, loops, many groups, ties and long prices are all common.
+pub fn any_frame(rows: Rows, columns: Columns, seed: Int) -> Frame {
+  var rng = random.new(seed)
+  brace_chance = rng.float() * 2.5 * F64(rows + columns) / F64(rows * columns)
+  block_chance = rng.float() * 0.8
+  price_limit = [3, 10, 1000, Int.max_value()][rng.below(4)]
+  cells = List.filled_by(rows, _ => List.filled_by(columns, _ => {
+    if rng.chance(min(brace_chance, 0.9)) {
+      Cell.braced(if rng.chance(0.5) { :rising } else { :falling })
+    } else if rng.chance(block_chance) {
+      Cell.blocked
+    } else {
+      Cell.priced(rng.below(price_limit))
+    }
+  }))
+
+  Frame { rows, columns, cells }
+}
+
+pub fn letters(column: Int) -> Text {
+  alphabet = "ABCDEFGHIJKLMNOPQRSTUVWXYZ".char_list()
+  if column < 26 { "{alphabet[column]}" } else { "A{alphabet[column - 26]}" }
+}
+
+pub fn name(square: Square) -> Text { "{letters(square.column)}{square.row + 1}" }
+
+// A label for each row and then each column, which is the same for those that are linked.
+pub fn labels(frame: Frame, braces: [Square]) -> List<Int> {
+  var of_line: List<Int> = List.filled_by(frame.rows + frame.columns, line => line)
+  for brace in braces {
+    kept = of_line[brace.row]
+    lost = of_line[frame.rows + brace.column]
+    for edit label in of_line {
+      if label == lost { label = kept }
+    }
+  }
+
+  of_line
+}
+
+pub fn ways_to_move(frame: Frame, braces: [Square]) -> Int {
+  Set.of(labels(frame, braces)).size - 1
+}
+
+// Buys the cheapest loose square, and the first of those that tie, until none is loose.
+pub fn repair(frame: Frame) -> List<(Square, Int)>? {
+  var braces = model.braced_squares(frame), bought = List<(Square, Int)>()
+  while ways_to_move(frame, braces) > 0 {
+    of_line = labels(frame, braces)
+    var best: (Square, Int)? = none
+    for row, cells in frame.cells {
+      for column, cell in cells {
+        :priced(price) = cell else continue
+        if of_line[row] == of_line[frame.rows + column] { continue }
+        if best is some((_, lowest)) and lowest <= price { continue }
+        best = (Square { row, column }, price)
+      }
+    }
+
+    purchase = try best
+    braces.push(purchase.0)
+    bought.push(purchase)
+  }
+
+  bought
+}
+
+pub fn cost(purchases: [(Square, Int)]) -> i128 { purchases.sum(((_, price)) => i128(price)) }
+
+pub fn redundant(frame: Frame) -> List<Square> {
+  braces = model.braced_squares(frame)
+  ways = ways_to_move(frame, braces)
+  braces.filter(brace => ways_to_move(frame, braces.filter(other => other != brace)) == ways)
+}
+
+test "links tell how many ways the joints of a printed puzzle can move" (seed: Int) {
+  set_time_limit(120s)
+  frame = any_frame(6, 7, seed)
+  braces = model.braced_squares(frame)
+  expect ways_to_move(frame, braces) == model.ways_to_move(frame, braces)
+}
