@@ -1,5 +1,5 @@
 // Finds the cheapest braces that make a frame rigid, by Kruskal's algorithm.
-part proofs/repair
+part proofs/repair, proofs/only_cheapest
 
 import ./frame { Frame, Square, in_reading_order }
 import ./links { Links, holds, holds_all, is_rigid }
@@ -45,6 +45,15 @@ pub spec fn is_greedy(frame: Frame, braces: [Square], chosen: [Square]) -> Bool 
 // Without any one of these squares, the frame could lean.
 pub spec fn needs_each(frame: Frame, braces: [Square], added: [Square]) -> Bool {
   every at in 0..added.size { not is_rigid(frame, braces + added.without(at)) }
+}
+
+// This is a repair, and any repair that costs no more has just the same squares.
+pub spec fn is_only_cheapest(frame: Frame, braces: [Square], best: [Square]) -> Bool {
+  is_repair(frame, braces, best) and every rival: List<Square> {
+    if is_repair(frame, braces, rival) and total_price(frame, rival) <= total_price(frame, best) {
+      every square: Square { rival.has(square) == best.has(square) }
+    }
+  }
 }
 
 pub fn cost_of(frame: Frame, squares: [Square]) -> i128 {

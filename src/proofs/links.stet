@@ -66,7 +66,7 @@ pub spec fn turning_point(braces: [Square], rival: [Square], square: Square) -> 
 }
 
 // If bracing one square makes another held, then bracing the other would make the first held.
-proof fn either_holds_the_other(braces: [Square], one: Square, other: Square) {
+pub proof fn either_holds_the_other(braces: [Square], one: Square, other: Square) {
   require not holds(braces, other), holds(braces + [one], other)
   claim not holds(braces, one) and holds(braces + [other], one)
 }
@@ -117,5 +117,16 @@ pub proof fn lean_is_fewest(braces: [Square], lean: [Square], rival: [Square]) {
     at = turning_point(braces, rival, first)
     trade(braces, rival, first, at)
     lean_is_fewest(braces + [first], lean[1..], rival.without(at))
+  }
+}
+
+pub proof fn lean_has_no_repeats(braces: [Square], lean: [Square]) {
+  require is_lean(braces, lean)
+  claim lean.all_distinct(square => square)
+
+  prove every i in 0..lean.size {
+    every j in 0..i { lean[i] != lean[j] }
+  } by {
+    each_brace_holds(braces + lean[..i])
   }
 }
