@@ -1,7 +1,10 @@
 // Makes a puzzle by planning its answer first, and then pricing every other square to lose to it.
+part proofs/maker
+
 import random { Rng }
 import ./frame { Cell, Frame, Price, Side, Square }
-import ./links { Links }
+import ./links { Links, holds, is_lean, is_rigid }
+import ./repair { cheaper_than, undercuts_the_rest }
 
 pub type Percent = Int where 0 <= it <= 100
 
@@ -27,6 +30,8 @@ fn shuffled<T: Copy>(edit rng: Rng, items: [T]) -> List<T> {
 // are taken in this order leave no row or column bare if they can help it, since a bare one would
 // give the answer away.
 fn in_team_order(edit rng: Rng, frame: Frame, missing: Size) -> List<Square> {
+  claim every square: Square { result.has(square) == frame.has(square) }
+
   teams = Side(min(missing + 1, min(frame.rows, frame.columns)))
 
   // Rows and columns join a team in pairs. The first pairs start the teams, and each later one
@@ -51,6 +56,17 @@ fn any_brace(edit rng: Rng) -> Cell {
 
 // The same recipe and seed always give the same puzzle.
 pub fn make(recipe: Recipe, seed: Int) -> Frame {
+  claim result.rows == recipe.rows and result.columns == recipe.columns
+
+  // It can be solved, by adding `missing` braces, and any other repair costs more.
+  claim if result.braces() returns braces {
+    any best: List<Square> {
+      best.size == recipe.missing
+        and best.all_distinct(square => square)
+        and repair.is_only_cheapest(result, braces, best)
+    }
+  }
+
   Recipe { rows, columns, missing, spare, blocked } = recipe
   var rng = random.new(seed)
 
@@ -62,11 +78,23 @@ pub fn make(recipe: Recipe, seed: Int) -> Frame {
   skeleton = links.needed([], squares)
   given = skeleton[..skeleton.size - missing]
   planned = skeleton[skeleton.size - missing..]
-  for square in given { frame.set(square, any_brace(edit rng)) }
+  prove given + planned == skeleton
+  proof splits_into_a_plan(frame, given, planned)
+  for at, square in given {
+    invariant frame.rows == rows and frame.columns == columns
+    invariant is_braced_as(frame, given, given[..at])
+    invariant every other: Square { not frame.is_for_sale(other) }
+
+    frame.set(square, any_brace(edit rng))
+  }
 
   var joined = Links.of(given), spare_left = spare, open = List<Square>()
   in_skeleton = Set.of(skeleton)
   for square in squares {
+    invariant frame.rows == rows and frame.columns == columns and joined.braces == given
+    invariant is_braced_as(frame, given, given) and are_open(open, given, planned)
+    invariant every other: Square { not frame.is_for_sale(other) }
+
     if in_skeleton.has(square) { continue }
     if spare_left > 0 and joined.is_held(square) {
       frame.set(square, any_brace(edit rng))
@@ -81,21 +109,63 @@ pub fn make(recipe: Recipe, seed: Int) -> Frame {
   // all are, and a page of low prices would give that away.
   highest = if missing == 0 { highest_price } else { highest_lure }
   price_held(edit frame, edit joined, edit open, edit rng, 1, highest)
+  prove is_braced_as(frame, given, given)
 
-  // Every other square costs more than each planned one that it could stand in for. The planned
-  // prices differ as far as they can, so that some of those others undercut a later planned one.
-  prices = shuffled(edit rng, planned_prices)
-  for price in planned_prices {
-    for at, square in planned {
-      if prices[at % prices.size] != price { continue }
-      frame.set(square, :priced(price))
-      joined.add(square)
+  price_planned(edit frame, edit rng, planned)
+  prove is_braced_as(frame, given, given)
+  proof lures_lose(frame, given, planned)
+  price_rivals(edit frame, edit joined, open, edit rng, planned)
+  proof plan_is_the_answer(frame, given, planned)
+  frame
+}
+
+// The planned prices differ as far as they can, so that some of the squares that lose to a cheap
+// one undercut a dear one.
+fn price_planned(edit frame: Frame, edit rng: Rng, planned: [Square]) {
+  claim frame.rows == (old frame).rows and frame.columns == (old frame).columns
+  claim every square: Square {
+    if planned.has(square) {
+      frame.is_for_sale(square)
+    } else {
+      frame.cell(square) == (old frame).cell(square)
     }
-
-    price_held(edit frame, edit joined, edit open, edit rng, price + 1, price + price_spread)
   }
 
-  frame
+  prices = shuffled(edit rng, planned_prices)
+  for at, square in planned { frame.set(square, :priced(prices[at % prices.size])) }
+}
+
+// Makes every open square cost more than each planned one that it could stand in for.
+fn price_rivals(
+  edit frame: Frame,
+  edit joined: Links,
+  take open: List<Square>,
+  edit rng: Rng,
+  planned: [Square],
+) {
+  proved require is_priced_for(frame, joined.braces, planned)
+    and are_open(open, joined.braces, planned)
+  claim frame.rows == (old frame).rows and frame.columns == (old frame).columns
+  claim is_priced_for(frame, (old joined).braces, planned)
+
+  spec given = joined.braces
+  spec start = frame
+  for step, price in planned_prices {
+    invariant frame.rows == start.rows and frame.columns == start.columns
+    invariant is_priced_for(frame, given, planned) and are_open(open, given, planned)
+    invariant step == planned_prices.size
+      or is_bought_by(frame, given, planned, joined.braces, planned_prices[step])
+
+    for square in planned {
+      invariant is_bought_by(frame, given, planned, joined.braces, price)
+
+      if frame.price(square) == price { joined.add(square) }
+    }
+
+    spec before = frame
+    price_held(edit frame, edit joined, edit open, edit rng, price + 1, price + price_spread)
+    proof dearer_squares_lose(before, frame, given, planned, joined.braces, price)
+  }
 }
 
 // Gives a price to each open square that the links now hold, and takes it off the list.
@@ -107,6 +177,16 @@ fn price_held(
   low: Price,
   high: Price,
 ) {
+  claim frame.rows == (old frame).rows and frame.columns == (old frame).columns
+  claim joined.braces == (old joined).braces and every square in open { (old open).has(square) }
+  claim every square: Square {
+    frame.cell(square) == (old frame).cell(square)
+      or ((old open).has(square)
+        and holds(joined.braces, square)
+        and frame.is_for_sale(square)
+        and frame.price(square) >= low)
+  }
+
   var loose = List<Square>()
   for square in open {
     if joined.is_held(square) {
