@@ -13,17 +13,54 @@ pub fn texts(file: Str) -> List<Text> {
 }
 
 // The figures that are placed on the page, in order.
-pub fn figures(file: Str) -> List<Str> { file.split_text("\n<svg ").list()[1..] }
-
-fn attribute(element: Str, name: Str) -> Int {
-  after = element.cut_text(" {name}=\"").1 else panic("no {name} in {element}")
-  after.cut('"').0.to_int() else panic("{name} isn't whole in {element}")
+pub fn figures(file: Str) -> List<Str> {
+  file.split_text("\n<svg ")[1..].map(figure => figure.cut_text("</svg>").0)
 }
+
+pub fn attribute(element: Str, name: Str) -> Str {
+  after = element.cut_text(" {name}=\"").1 else panic("no {name} in {element}")
+  after.cut('"').0
+}
+
+fn whole(digits: Str) -> Int { digits.to_int() else panic("{digits} isn't whole") }
+
+pub fn point(element: Str, x: Str, y: Str) -> (Int, Int) {
+  (whole(attribute(element, x)), whole(attribute(element, y)))
+}
+
+pub fn corners(polygon: Str) -> List<(Int, Int)> {
+  attribute(polygon, "points").split_text(" ").map(pair => {
+    [x, y] = pair.split_text(",") else panic("{pair} isn't a point")
+    (whole(x), whole(y))
+  })
+}
+
+pub fn tagged(file: Str, tag: Str) -> List<Str> {
+  file.lines().filter(line => line.starts_with("<{tag} "))
+}
+
+pub data Label { words: Text, x: Int, y: Int, color: Text }
+
+pub fn labels(file: Str) -> List<Label> {
+  tagged(file, "text").map(text => {
+    (x, y) = point(text, "x", "y")
+    Label { words: texts(text)[0], x, y, color: attribute(text, "fill") }
+  })
+}
+
+// A line's two ends, with the lesser first, since it looks the same in either direction.
+pub fn ends(line: Str) -> List<(Int, Int)> {
+  [point(line, "x1", "y1"), point(line, "x2", "y2")].sorted()
+}
+
+pub fn is_dashed(line: Str) -> Bool { attribute(line, "stroke-dasharray") != "none" }
 
 // The two ends of each line of this kind.
 pub fn segments(file: Str, kind: Str) -> List<(Int, Int, Int, Int)> {
   elements(file, kind).map(line => {
-    (attribute(line, "x1"), attribute(line, "y1"), attribute(line, "x2"), attribute(line, "y2"))
+    (x1, y1) = point(line, "x1", "y1")
+    (x2, y2) = point(line, "x2", "y2")
+    (x1, y1, x2, y2)
   })
 }
 
