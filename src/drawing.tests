@@ -1,4 +1,5 @@
 // These read the frames back out of the finished pages, so they cover what pages.stet passes in.
+import ./model
 import ./pages
 import ./plain { Columns, Rows }
 import ./shapes
@@ -122,4 +123,111 @@ test "a legend's words go with its samples" {
     "new brace, price = 5, bought fill, solid rising new brace",
     "blocked = blocked fill, sign",
   ]
+}
+
+test "the leaning picture is the proved pose, with each brace at its slant" (
+  rows: Rows,
+  columns: Columns,
+  seed: Int,
+) {
+  set_time_limit(120s)
+  frame = plain.any_frame(rows, columns, seed)
+  file = pages.key(frame)
+  picture = shapes.figures(file)[0]
+  leant = pose.leaning(frame)
+  var wanted = List<List<(Int, Int)>>(), hinges = List<(Int, Int)>()
+  for row in 0..=rows {
+    for column in 0..=columns {
+      hinges.push(joint(leant, row, column))
+      if row < rows {
+        wanted.push(between(leant, (row, column), (row + 1, column)))
+      }
+
+      if column < columns {
+        wanted.push(between(leant, (row, column), (row, column + 1)))
+      }
+    }
+  }
+
+  expect shapes.elements(picture, "pole").map(shapes.ends).sorted() == wanted.sorted()
+  expect shapes.tagged(picture, "circle").map(ring => shapes.point(ring, "cx", "cy")) == hinges
+
+  diagonals = model.braced_squares(frame).map(square => {
+    Square { row, column } = square
+    if frame.cells[row][column] == :braced(:rising) {
+      between(leant, (row + 1, column), (row, column + 1))
+    } else {
+      between(leant, (row, column), (row + 1, column + 1))
+    }
+  })
+
+  expect shapes.elements(picture, "brace").map(shapes.ends) == diagonals
+}
+
+fn joint(leant: Pose, row: Int, column: Int) -> (Int, Int) {
+  (leant.side[row].x + leant.top[column].x, leant.side[row].y + leant.top[column].y)
+}
+
+fn between(leant: Pose, from: (Int, Int), to: (Int, Int)) -> List<(Int, Int)> {
+  [joint(leant, from.0, from.1), joint(leant, to.0, to.1)].sorted()
+}
+
+// The name of each row and then each column, with its poles from the frame's edge inward.
+fn lines_of(frame: Frame, leant: Pose) -> List<(Text, List<List<(Int, Int)>>)> {
+  of_rows = List.filled_by(
+    frame.rows,
+    row => (
+      "{row + 1}",
+      List.filled_by(frame.columns + 1, at => between(leant, (row, at), (row + 1, at))),
+    ),
+  )
+
+  of_rows + List.filled_by(
+    frame.columns,
+    column => (
+      plain.letters(column),
+      List.filled_by(frame.rows + 1, at => between(leant, (at, column), (at, column + 1))),
+    ),
+  )
+}
+
+test "the leaning picture's names and colors follow the groups" (
+  rows: Rows,
+  columns: Columns,
+  seed: Int,
+) {
+  set_time_limit(120s)
+  frame = plain.any_frame(rows, columns, seed)
+  file = pages.key(frame)
+  picture = shapes.figures(file)[0]
+  stroke_of = Map.of(
+    shapes.elements(picture, "pole"),
+    pole => (shapes.ends(pole), "{shapes.attribute(pole, "stroke")}"),
+  )
+  labels = shapes.labels(picture)
+  expect labels.size == rows + columns
+
+  // Each name is by the middle of its first pole, and has the color of all its poles.
+  var colors = List<Text>()
+  for (name, its_poles) in lines_of(frame, pose.leaning(frame)) {
+    label = try labels.first_where(each_label => each_label.words == name)
+    [(x1, y1), (x2, y2)] = its_poles[0] else panic("a pole has two ends")
+    expect shapes.length_squared((2 * label.x, 2 * label.y, x1 + x2, y1 + y2)) < side * side
+    expect its_poles.all(pole => stroke_of[pole] == label.color)
+
+    // The group in ink is the one that's held still.
+    expect (x1 == x2 or y1 == y2) == (label.color == ink)
+    colors.push(label.color)
+  }
+
+  // A group has one color, and shares it only if there are more than eight groups.
+  of_line = plain.labels(frame, model.braced_squares(frame))
+  count = Set.of(of_line).size
+  colored = Set.of(List.filled_by(rows + columns, line => (of_line[line], copy colors[line])))
+  expect colored.size == count and Set.of(colors).size == min(count, 8)
+
+  // Just one group is held still, and no other has more columns.
+  expect colored.count(((_, color)) => color == ink) == 1
+  still = colors[rows..].count(color => color == ink)
+  expect of_line.all(group => of_line[rows..].count(other => other == group) <= still)
 }
