@@ -1,4 +1,5 @@
 import ./model { SmallSide }
+import ./plain { Columns, Rows }
 import ./puzzle_text { parse }
 import ./shapes
 
@@ -45,4 +46,42 @@ test "nothing is stretched in the drawn picture" (rows: SmallSide, columns: Smal
   expect Set.of(ends).size == (rows + 1) * (columns + 1)
   expect poles.any(((x1, y1, x2, y2)) => x1 != x2 and y1 != y2)
     == (model.ways_to_move(frame, model.braced_squares(frame)) > 0)
+}
+
+test "the key has the whole answer in words, on its page" (
+  rows: Rows,
+  columns: Columns,
+  seed: Int,
+) {
+  set_time_limit(120s)
+  frame = plain.any_frame(rows, columns, seed)
+  file = key(frame)
+  lines = shapes.labels(try file.split_text("</svg>").last_items(2).first())
+  said = answer.report(frame)
+  [leaning, fix, spare] = said.lines() else panic("it isn't three lines")
+  expect lines.map(line => copy line.words).join(" ") == "1. {leaning} 2. {fix} 3. {spare}"
+  for at in 1..lines.size { expect lines[at - 1].y + 17 <= lines[at].y }
+  expect lines[lines.size - 1].y < shapes.view(file).3
+
+  headings = match plain.repair(frame) {
+    none => ["How it leans", "No fix is possible"]
+    some(bought) if bought.is_empty() => ["It stands", "No fix is needed"]
+    some(_) => ["How it leans", "The cheapest fix"]
+  }
+
+  words = shapes.texts(file)
+  expect headings.all(heading => words.has(heading))
+}
+
+test "no joint, dot or name is cut off a figure" (rows: Rows, columns: Columns, seed: Int) {
+  set_time_limit(120s)
+  frame = plain.any_frame(rows, columns, seed)
+  file = if each(true, false) { sheet(frame) } else { key(frame) }
+  for figure in shapes.figures(file) {
+    (left, top, width, height) = shapes.view(figure)
+    points = shapes.tagged(figure, "circle").map(ring => shapes.point(ring, "cx", "cy"))
+      + shapes.labels(figure).map(label => (label.x, label.y))
+      + shapes.tagged(figure, "polygon").flat_map(shapes.corners)
+    expect points.all(((x, y)) => left < x < left + width and top < y < top + height)
+  }
 }

@@ -4,11 +4,11 @@ pub fn elements(file: Str, kind: Str) -> List<Str> {
   file.lines().filter(line => line.contains("class=\"{kind}\""))
 }
 
-// The words of every text element.
+// The words of every text element. The apostrophe is the only character in them that's escaped.
 pub fn texts(file: Str) -> List<Text> {
   file.lines().filter_map(line => {
     (_, words) = (try line.strip_suffix("</text>")).cut('>')
-    "{try words}"
+    (try words).replace("&#39;", "'")
   })
 }
 
@@ -33,6 +33,12 @@ pub fn corners(polygon: Str) -> List<(Int, Int)> {
     [x, y] = pair.split_text(",") else panic("{pair} isn't a point")
     (whole(x), whole(y))
   })
+}
+
+// The left, top, width and height of what a page or a figure shows.
+pub fn view(figure: Str) -> (Int, Int, Int, Int) {
+  numbers = attribute(figure, "viewBox").split_text(" ").map(whole)
+  (numbers[0], numbers[1], numbers[2], numbers[3])
 }
 
 pub fn tagged(file: Str, tag: Str) -> List<Str> {
