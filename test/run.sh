@@ -13,3 +13,15 @@ grep -q 'costs 3: brace B3 for 1 and C3 for 2' answer.txt
 grep -q 'Can this frame lean' sheet.svg
 grep -q 'How it leans' key.svg
 "$PROGRAM" new --seed 7 | "$PROGRAM" key - | cmp - key.svg
+
+# A picture isn't saved over its puzzle by way of a link, either.
+cp puzzle.txt kept.txt
+ln -s puzzle.txt soft.txt
+ln puzzle.txt hard.txt
+for paths in 'puzzle.txt -o soft.txt' 'soft.txt -o puzzle.txt' 'hard.txt -o puzzle.txt'; do
+  code=0
+  "$PROGRAM" key $paths 2> error.txt || code=$?
+  [ "$code" = 2 ]
+  grep -q 'would replace the puzzle file' error.txt
+  cmp puzzle.txt kept.txt
+done
