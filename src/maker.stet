@@ -91,7 +91,6 @@ pub fn make(recipe: Recipe, seed: Int) -> Frame {
   var joined = Links.of(given), spare_left = spare, open = List<Square>()
   in_skeleton = Set.of(skeleton)
   for square in squares {
-    invariant frame.rows == rows and frame.columns == columns and joined.braces == given
     invariant is_braced_as(frame, given, given) and are_open(open, given, planned)
     invariant every other: Square { not frame.is_for_sale(other) }
 
@@ -112,7 +111,6 @@ pub fn make(recipe: Recipe, seed: Int) -> Frame {
   prove is_braced_as(frame, given, given)
 
   price_planned(edit frame, edit rng, planned)
-  prove is_braced_as(frame, given, given)
   proof lures_lose(frame, given, planned)
   price_rivals(edit frame, edit joined, open, edit rng, planned)
   proof plan_is_the_answer(frame, given, planned)
@@ -149,16 +147,12 @@ fn price_rivals(
   claim is_priced_for(frame, (old joined).braces, planned)
 
   spec given = joined.braces
-  spec start = frame
   for step, price in planned_prices {
-    invariant frame.rows == start.rows and frame.columns == start.columns
     invariant is_priced_for(frame, given, planned) and are_open(open, given, planned)
     invariant step == planned_prices.size
       or is_bought_by(frame, given, planned, joined.braces, planned_prices[step])
 
     for square in planned {
-      invariant is_bought_by(frame, given, planned, joined.braces, price)
-
       if frame.price(square) == price { joined.add(square) }
     }
 

@@ -101,6 +101,7 @@ pub proof fn none_is_spare(braces: [Square], added: [Square], at: Int) {
     none_is_spare(braces, earlier, at)
     prove braces + added.without(at) == others + [added[earlier.size]]
     if holds(others + [added[earlier.size]], added[at]) {
+      // If the last one made it spare, the last one would have been held when its turn came.
       either_holds_the_other(others, added[earlier.size], added[at])
       more_hold_as_much(braces + earlier, others + [added[at]])
     }

@@ -39,9 +39,6 @@ proof fn splits_into_a_plan(frame: Frame, given: [Square], planned: [Square]) {
 
   links.each_brace_holds(given)
   links.lean_has_no_repeats([], given + planned)
-  prove every k in 0..planned.size { not holds(given + planned[..k], planned[k]) } by {
-    prove (given + planned)[..given.size + k] == given + planned[..k]
-  }
 }
 
 proof fn lures_lose(frame: Frame, given: [Square], planned: [Square]) {
@@ -84,7 +81,6 @@ proof fn dearer_squares_lose(
 
   claim is_priced_for(after, given, planned) and is_bought_by(after, given, planned, joined, price)
 
-  prove every square in planned { after.price(square) == before.price(square) }
   prove every square: Square {
     if after.is_for_sale(square) and not planned.has(square) {
       holds(given + cheaper_than(after, planned, after.price(square)), square)

@@ -21,12 +21,6 @@ proof fn sorted_by_preference(frame: Frame, offers: [Square], sorted: [Square]) 
   require in_reading_order(offers), sorted.sorted((a, b) => frame.price(a) < frame.price(b))
   require keeps_ties(sorted, offers, (a, b) => frame.price(a) < frame.price(b))
   claim in_order_of_preference(frame, sorted)
-
-  prove every j in 0..sorted.size {
-    every i in 0..j { is_preferred(frame, sorted[i], sorted[j]) }
-  } by {
-    tied_items_kept_order(sorted, offers, i, j, (a, b) => frame.price(a) < frame.price(b))
-  }
 }
 
 // Of two squares that were chosen, the later was loose too when the earlier was preferred to it.
@@ -38,7 +32,5 @@ proof fn greedy_is_in_order(frame: Frame, braces: [Square], chosen: [Square]) {
     every i in 0..j { is_preferred(frame, chosen[i], chosen[j]) }
   } by {
     links.more_hold_as_much(braces + chosen[..j], braces + chosen[..i + 1])
-    links.more_hold_as_much(braces + chosen[..j], braces + chosen[..i])
-    links.each_brace_holds(braces + chosen[..j])
   }
 }
