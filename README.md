@@ -28,19 +28,33 @@ standard input. Columns are lettered from the left, and rows are numbered from t
 The exit code is 2 for a bad option or puzzle, and 3 if the output can't be written.
 
 ## What's proved
-These hold for every frame, once it has been read:
-- It's found to be rigid exactly when its braces link all its rows and columns.
+These hold for the answer to every frame, once it has been read:
+- It's found to be rigid exactly when its braces link all its rows and columns. Then, and only then,
+  its repair is empty.
 - The repair makes it rigid, uses only squares that have a price, and costs the sum of those prices.
   No other repair costs less, and one is found whenever any exists.
+- The repair needs each of its squares, even a free one, and names none twice. It lists them cheapest
+  first, and of two loose squares at one price, it takes the earlier in reading order.
 - A brace is found to be redundant exactly when the other braces hold every square that was held
-  with it. The braces that are said to be able to go at once can do so without loosening anything.
+  with it. The braces that are said to be able to go at once can do so without loosening anything,
+  and no larger set could. Both lists are in reading order, with no brace twice.
 - Where the leaning joints are worked out, every pole keeps its exact length and every braced square
   stays square. If the frame can lean, at least one square is out of shape.
 
+And for every size, seed and choice of options, before the puzzle is written out:
+- A new puzzle can be solved, and has just one cheapest repair, which adds `--missing` braces.
+
+The proofs stop there. "Rigid" and "held" in them mean linked by braces. They cover the runs that
+finish, and don't rule out a crash or running out of memory. They rely on the claims of Stet's own
+libraries, such as its sorting and union-find.
+
 ## What's only tested
-- That linked rows and columns really mean a stiff frame. On frames of up to 4 by 4, every answer is
-  compared with a model of bars and joints that knows nothing of links.
-- That no more braces could go at once than the answer says.
-- That a new puzzle follows its options, can be solved, and has just one cheapest repair.
-- Reading and writing puzzle files, the wording of answers, and turning joints into SVG. The tests
-  measure every pole and brace of the leaning picture in the SVG itself.
+- That linked rows and columns really mean a stiff frame. A model of bars and joints that knows
+  nothing of links checks the answers on frames of up to 4 by 4, and the ways to move at 6 by 7.
+- The words of an answer, which are compared with a plain solver's on frames of up to 12 by 30.
+- The pictures, which are read back out of the SVG on frames of up to 12 by 30: every pole, brace,
+  slant, dash, price, name and link, and each group's color. No test renders them.
+- That a new puzzle follows `--spare` and `--blocked`, and has prices of 1 to 9.
+- That a seed keeps making the same puzzle. Four whole files are pinned, and a checksum of 300 more.
+- Reading the options, reading and writing puzzle files, and never saving a picture over its puzzle.
+- That large frames finish: up to 1000 by 1000 for `new` and `solve`, and 150 by 200 for pictures.
