@@ -25,3 +25,10 @@ for paths in 'puzzle.txt -o soft.txt' 'soft.txt -o puzzle.txt' 'hard.txt -o puzz
   grep -q 'would replace the puzzle file' error.txt
   cmp puzzle.txt kept.txt
 done
+
+# Nor by way of standard input.
+code=0
+"$PROGRAM" key - -o puzzle.txt < puzzle.txt 2> error.txt || code=$?
+cmp puzzle.txt kept.txt
+[ "$code" = 2 ]
+grep -q 'would replace the puzzle file' error.txt
