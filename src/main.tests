@@ -1,5 +1,6 @@
 // These tests run the real main on a simulated machine.
-import server/scenarios { CommandResult, read_file, run_command }
+import server/scenarios { CommandResult, read_file, run_command, write_file }
+import ./model
 
 const shed = "/ / 4\n/ \\ x\n3 1 2\n"
 
@@ -47,6 +48,26 @@ test "a picture is printed or saved, but never over its puzzle" with scenarios {
       == refusal("the picture would replace the puzzle file")
     expect read_file("shed.txt") == shed
     expect run_command("{command} shed.txt -o lost/shed.svg").exit_code == 3
+  })
+}
+
+test "a picture replaces any file but its puzzle, however that's read" (seed: Int) with scenarios {
+  set_time_limit(120s)
+  command = "{each("sheet", "key")} {each("mine.txt", "-")}"
+  puzzle = puzzle_text.format(model.small_frame(2, 3, seed))
+  with_tool(() => {
+    write_file("mine.txt", puzzle)
+    expect run_command("{command} -o mine.txt", input: puzzle)
+      == refusal("the picture would replace the puzzle file")
+    expect read_file("mine.txt") == puzzle
+
+    picture = run_command(command, input: puzzle).stdout
+    others: List<Text> = ["", "?".repeat(puzzle.size), picture + picture]
+    for other in others {
+      write_file("other.svg", other)
+      expect run_command("{command} -o other.svg", input: puzzle) == CommandResult {}
+      expect read_file("other.svg") == picture
+    }
   })
 }
 

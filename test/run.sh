@@ -14,21 +14,24 @@ grep -q 'Can this frame lean' sheet.svg
 grep -q 'How it leans' key.svg
 "$PROGRAM" new --seed 7 | "$PROGRAM" key - | cmp - key.svg
 
-# A picture isn't saved over its puzzle by way of a link, either.
+# A picture isn't saved over its puzzle, however the puzzle arrives and whatever it's called.
 cp puzzle.txt kept.txt
 ln -s puzzle.txt soft.txt
 ln puzzle.txt hard.txt
-for paths in 'puzzle.txt -o soft.txt' 'soft.txt -o puzzle.txt' 'hard.txt -o puzzle.txt'; do
+
+expect_refusal() {
   code=0
-  "$PROGRAM" key $paths 2> error.txt || code=$?
+  "$PROGRAM" "$@" 2> error.txt || code=$?
+  cmp puzzle.txt kept.txt
   [ "$code" = 2 ]
   grep -q 'would replace the puzzle file' error.txt
-  cmp puzzle.txt kept.txt
-done
+}
 
-# Nor by way of standard input.
-code=0
-"$PROGRAM" key - -o puzzle.txt < puzzle.txt 2> error.txt || code=$?
-cmp puzzle.txt kept.txt
-[ "$code" = 2 ]
-grep -q 'would replace the puzzle file' error.txt
+for command in sheet key; do
+  for out in puzzle.txt soft.txt hard.txt; do
+    for puzzle in puzzle.txt soft.txt hard.txt - /dev/stdin; do
+      expect_refusal $command $puzzle -o $out < puzzle.txt
+      cat puzzle.txt | expect_refusal $command $puzzle -o $out
+    done
+  done
+done
