@@ -28,6 +28,7 @@
   colors, so with more than eight groups some look alike, and a loose square may be drawn square.
 - A new puzzle's first line is a comment with the command that makes it again. Its prices are 1 to 9.
 - `--spare` gives fewer braces than it asks for if the groups have no squares left for them.
-- A picture is never saved over the puzzle file that's named as its input. Any other file is replaced.
+- A picture is never saved over its puzzle's file, or an exact copy of it, even if the puzzle came
+  through a pipe. Any other file is replaced.
 - Pictures are scaled to fit A4, and the key's page grows longer if its answers need the room.
 - A side can have up to 2^30 squares, so in practice memory is the only limit on a frame's size.

@@ -39,9 +39,11 @@ Output is cli.Cli { out as "-o --out FILE" }
 // The ways that a run can fail. Each one holds the message for the user.
 type Failure = bad_input(Text) | write_failed(Text)
 
-fn read_frame(puzzle: Path?) -> Frame {
-  bytes = io.reader_or_stdin(puzzle).read_all() catch e { fail Failure.bad_input("{e}") }
+fn read(puzzle: Path?) -> List<u8> {
+  io.reader_or_stdin(puzzle).read_all() catch e { fail Failure.bad_input("{e}") }
+}
 
+fn parse(bytes: [u8]) -> Frame {
   // Only a comment may hold anything but ASCII, so its encoding doesn't matter.
   puzzle_text.parse(bytes.utf8_lossy()) catch problem { fail Failure.bad_input(problem.message()) }
 }
@@ -50,11 +52,19 @@ fn write(out: Path?, text: Str) {
   io.save_or_print(out, add => add(text)) catch e { fail Failure.write_failed("{e}") }
 }
 
+fn has_contents(path: Path, bytes: [u8]) -> Bool {
+  stat = io.stat(path) else return false
+  stat.kind is :file and stat.size == bytes.size and io.read(path) == bytes
+}
+
 fn draw(puzzle: Path?, out: Path?, page: fn(Frame) -> Text) {
-  frame = read_frame(puzzle)
-  if puzzle is some(input) and out is some(output) {
-    is_same = io.is_same_file(input, output) catch e { fail Failure.write_failed("{e}") }
-    if is_same {
+  bytes = read(puzzle)
+  frame = parse(bytes)
+
+  // A pipe doesn't say which file it's fed from, so this goes by what's in the file.
+  if out is some(output) {
+    is_puzzle = has_contents(output, bytes) catch e { fail Failure.write_failed("{e}") }
+    if is_puzzle {
       fail Failure.bad_input("the picture would replace the puzzle file")
     }
   }
@@ -83,7 +93,7 @@ fn new_puzzle(options: New) -> Text {
 fn run(command: Command) {
   match command {
     :new(options) => write(options.out?.path(), new_puzzle(options))
-    :solve(puzzle) => write(none, answer.report(read_frame(puzzle.path())))
+    :solve(puzzle) => write(none, answer.report(parse(read(puzzle.path()))))
     :sheet(puzzle, output) => draw(puzzle.path(), output.out?.path(), pages.sheet)
     :key(puzzle, output) => draw(puzzle.path(), output.out?.path(), pages.key)
   }
