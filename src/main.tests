@@ -22,6 +22,8 @@ test "solve reads a file or standard input" with scenarios {
   with_tool(() => {
     expect run_command("solve shed.txt") == CommandResult { stdout: expected }
     expect run_command("solve -", input: shed) == CommandResult { stdout: expected }
+    expect run_command("solve -", input: shed.replace("\n", "\r"))
+      == CommandResult { stdout: expected }
   })
 }
 
