@@ -31,3 +31,40 @@ test "wide frames and long prices read back too" (rows: Rows, columns: Columns, 
   written = plain.any_frame(rows, columns, seed)
   expect parse(format(written)) == written
 }
+
+// These are all of Unicode's line breaks.
+table Ending          | text: Str {
+  lf                  | "\n"
+  cr_lf               | "\r\n"
+  cr                  | "\r"
+  vertical_tab        | "\u{b}"
+  form_feed           | "\u{c}"
+  next_line           | "\u{85}"
+  line_separator      | "\u{2028}"
+  paragraph_separator | "\u{2029}"
+}
+
+data Layout { ending: Ending, has_comment: Bool, has_blank_line: Bool }
+type Layouts = List<Layout> where 1 <= it.size <= 4
+
+test "each line is one row, however it ends" (layouts: Layouts, columns: SmallSide, seed: Int) {
+  written = model.small_frame(SmallSide(layouts.size), columns, seed)
+  var file = "# Zoë’s puzzle{each(Ending.all).text}", line_count = 1
+  rows = format(written)
+  for at, row in rows.lines() {
+    Layout { ending, has_comment, has_blank_line } = layouts[at]
+    file.add("{row}{if has_comment { " # 1 x" } else { "" }}{ending.text}")
+    if has_blank_line { file.add(" \t{ending.text}") }
+    line_count += 1 + Int(has_blank_line)
+  }
+
+  expect parse(file) == written
+
+  // A mistake is reported on the line that it's on.
+  _ = parse(file + "?") catch problem {
+    expect problem == :bad_square(line_count + 1, 1)
+    return
+  }
+
+  panic("the mistake wasn't refused")
+}
