@@ -21,6 +21,7 @@
 ## Other rules
 - If a hand-written puzzle has several cheapest repairs, the answer gives just one: of two squares
   at one price, it prefers the earlier in reading order. A pupil's repair at the same cost is right too.
+- A puzzle file is ASCII or UTF-8. A line may end in LF, CR LF, CR or any other Unicode line break.
 - A price may be 0, but a free brace is only added if it's needed.
 - A puzzle that can't be repaired isn't an error. The answer says so, and the key still shows it leaning.
 - The leaning picture holds still the group of linked rows and columns that has the most columns,

@@ -26,11 +26,22 @@ fn parse_cell(word: Str) -> Cell? {
   }
 }
 
+// `lines` only splits at LF and CR LF, so any other line break would run two rows together.
+fn with_plain_line_breaks(text: Str) -> Text {
+  var changed = text.replace("\r\n", "\n")
+  for line_break in ["\r", "\u{b}", "\u{c}", "\u{85}", "\u{2028}", "\u{2029}"] {
+    changed = changed.replace(line_break, "\n")
+  }
+
+  changed
+}
+
 pub fn parse(text: Str) -> Frame {
   var cells = List<List<Cell>>()
 
   // Some editors begin a file with a byte-order mark.
-  for index, line in text.trim_prefix("\u{feff}").lines() {
+  tidied = with_plain_line_breaks(text.trim_prefix("\u{feff}"))
+  for index, line in tidied.lines() {
     (before_comment, _) = line.cut('#')
     var row = List<Cell>()
     for word in before_comment.words() {
