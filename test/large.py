@@ -9,7 +9,7 @@ SVG = "{http://www.w3.org/2000/svg}"
 
 def scaffold(command):
     program = [os.environ["PROGRAM"], *command.split()]
-    return subprocess.run(program, check=True, stdout=subprocess.PIPE, text=True).stdout
+    return subprocess.run(program, check=True, stdout=subprocess.PIPE, text=True, timeout=60).stdout
 
 
 def lengths_squared(figure, kind):
@@ -37,3 +37,6 @@ for rows, columns, missing in [(150, 200, 40), (1, 5000, 7), (5000, 1, 5000)]:
 scaffold("new --rows 1000 --columns 1000 --missing 100 --spare 5000 --seed 1 -o puzzle.txt")
 answer = scaffold("solve puzzle.txt")
 assert answer.count(" for ") == 100 and "At most 5000 can go at once" in answer
+
+scaffold("new --rows 1 --columns 400000 --seed 1 -o puzzle.txt")
+assert "No brace is redundant" in scaffold("solve puzzle.txt")
