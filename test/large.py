@@ -40,3 +40,15 @@ assert answer.count(" for ") == 100 and "At most 5000 can go at once" in answer
 
 scaffold("new --rows 1 --columns 400000 --seed 1 -o puzzle.txt")
 assert "No brace is redundant" in scaffold("solve puzzle.txt")
+
+# The time depends on how many squares there are, whatever the shape and however they're braced.
+# Each run takes about a second, and would time out if it grew with the square of a side.
+for rows, columns in [(1, 600_000), (600_000, 1), (2, 300_000), (300_000, 2), (750, 800)]:
+    bare = rows + columns - 1
+    for missing, spare in [(0, 0), (0, rows * columns), (bare // 2, 0), (bare, 0)]:
+        options = f"--rows {rows} --columns {columns} --missing {missing} --spare {spare}"
+        scaffold(f"new {options} --seed 1 -o puzzle.txt")
+        answer = scaffold("solve puzzle.txt")
+        most = min(spare, rows * columns - bare)
+        assert answer.count(" for ") == missing
+        assert (f"At most {most} can go" if most else "No brace is redundant") in answer
