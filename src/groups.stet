@@ -19,21 +19,27 @@ pub fn Groups.hold(self, square: Square) -> Bool {
   @of_row[square.row] == @of_column[square.column]
 }
 
-// Returns the position of `root` in `seen`, and adds it first if it's new.
-fn number(edit seen: List<Size>, root: Size) -> Size {
-  claim (old seen).is_prefix_of(seen) and seen.find(root) == result
+// Gives each root a number, in the order that they're first seen.
+type Numbering { of_root: Map<Size, Size> = Map() }
+  claim every root, number in @of_root {
+    number < @of_root.size and every other, its in @of_root { other == root or its != number }
+  }
 
-  if seen.find(root) is some(at) { return at }
-  seen.push(root)
-  seen.size - 1
+fn Numbering.number(edit self, root: Size) -> Size {
+  claim @of_root.get(root) == result and result <= (old @of_root).size
+  claim every known, number in old @of_root { @of_root.get(known) == number }
+
+  next = @of_root.size
+  @of_root.get_or_insert(root, next)
 }
 
-fn number_all(edit seen: List<Size>, roots: [Size]) -> List<Size> {
-  claim (old seen).is_prefix_of(seen) and result.size == roots.size
-  claim every at in 0..roots.size { seen.find(roots[at]) == result[at] }
+fn Numbering.number_all(edit self, roots: [Size]) -> List<Size> {
+  claim result.size == roots.size
+  claim every at in 0..roots.size { @of_root.get(roots[at]) == result[at] }
+  claim every known, number in old @of_root { @of_root.get(known) == number }
 
   var numbers = List<Size>()
-  for root in roots { numbers.push(number(edit seen, root)) }
+  for root in roots { numbers.push(@number(root)) }
 
   numbers
 }
@@ -47,11 +53,13 @@ pub fn Groups.of(frame: Frame, braces: [Square]) -> Groups {
   roots = Links.of(braces).groups_below(2 * max(frame.rows, frame.columns))
   row_roots = List.filled_by(frame.rows, row => roots[row_line(row)])
   column_roots = List.filled_by(frame.columns, column => roots[column_line(column)])
-  anchor = column_roots.find_max_by(root => column_roots.count(other => other == root))
-    else panic("a frame has a column")
+  var widths = Map<Size, Int>()
+  for root in column_roots { widths.increment(root) }
+  anchor = column_roots.find_max_by(root => widths[root]) else panic("a frame has a column")
 
-  var seen: List<Size> = [column_roots[anchor]]
-  of_row = number_all(edit seen, row_roots)
-  of_column = number_all(edit seen, column_roots)
-  Groups { of_row, of_column, anchor, count: seen.size }
+  var numbering = Numbering {}
+  _ = numbering.number(column_roots[anchor])
+  of_row = numbering.number_all(row_roots)
+  of_column = numbering.number_all(column_roots)
+  Groups { of_row, of_column, anchor, count: numbering.of_root.size }
 }
