@@ -1,7 +1,8 @@
 // The answer to a puzzle, and how it's put in words.
 import ./frame { Frame, Square }
 import ./links { is_rigid }
-import ./redundancy { Redundancy, all_but, can_go, is_as_stiff, is_most }
+import ./loops { all_but }
+import ./redundancy { Redundancy, can_go, is_as_stiff, is_most }
 import ./repair { Repair, is_repair, needs_each, total_price }
 
 pub data Answer { stands: Bool, repair: Repair?, redundancy: Redundancy }

@@ -73,7 +73,13 @@ pub fn Links.groups_below(self, limit: Size) -> List<Size> {
   @sets.labels(limit)
 }
 
-// This edits the links only to make later lookups quicker.
+// This and the next two edit the links only to make later lookups quicker.
+pub fn Links.group_of(edit self, line: Size) -> Size {
+  claim result == group(@braces, line) and @braces == old @braces
+
+  @sets.find(line)
+}
+
 pub fn Links.is_held(edit self, square: Square) -> Bool {
   claim result == holds(@braces, square) and @braces == old @braces
 

@@ -2,17 +2,14 @@
 part proofs/redundancy
 
 import ./frame { Frame, Square, in_reading_order }
-import ./links { Links, holds }
+import ./links { holds }
+import ./loops { all_but }
 
 pub data Redundancy {
   // Each brace that could be taken out alone, in reading order.
   redundant: List<Square>,
   // One of the largest sets of braces that could be taken out together.
   removable: List<Square>,
-}
-
-pub spec fn all_but(braces: [Square], left_out: Square) -> [Square] {
-  braces.filter(brace => brace != left_out)
 }
 
 // With only the braces that are left, every square that was held is still held.
@@ -36,7 +33,7 @@ pub spec fn is_most(braces: [Square], most: Int) -> Bool {
 
 // The braces, split so that `skeleton` holds all that they hold, with none to spare. `backup` does
 // the same for the rest. Each of those two has fewer braces than the frame has rows and columns, so
-// testing a brace against them stays quick however many braces there are.
+// finding their loops stays quick however many braces there are.
 data Layers { skeleton: List<Square>, in_skeleton: Set<Square>, backup: List<Square> }
 
 spec fn Layers.are_of(self, braces: [Square]) -> Bool {
@@ -57,14 +54,7 @@ fn Layers.of(braces: [Square]) -> Layers {
   Layers { skeleton, in_skeleton, backup }
 }
 
-fn Layers.can_spare(self, brace: Square) -> Bool {
-  claim result == (not @skeleton.has(brace) or holds(all_but(@skeleton, brace) + @backup, brace))
-  proved require every square: Square { @in_skeleton.has(square) == @skeleton.has(square) }
-
-  if not @in_skeleton.has(brace) { return true }
-  var others = Links.of(@skeleton.filter(other => other != brace) + @backup)
-  others.is_held(brace)
-}
+fn Layers.in_loops(self, frame: Frame) -> Set<Square> { loops.find(frame, @skeleton + @backup) }
 
 pub fn find(frame: Frame) -> Redundancy {
   // A brace is called redundant exactly when the frame is as stiff without it.
@@ -84,6 +74,7 @@ pub fn find(frame: Frame) -> Redundancy {
 
   braces = frame.braces()
   layers = Layers.of(braces)
+  looped = layers.in_loops(frame)
   var redundant = List<Square>()
   for at, brace in braces {
     invariant every square: Square {
@@ -95,7 +86,7 @@ pub fn find(frame: Frame) -> Redundancy {
 
     proof spare_if_others_hold_it(braces, brace)
     proof layers_decide(layers, braces, brace)
-    if layers.can_spare(brace) { redundant.push(brace) }
+    if not layers.in_skeleton.has(brace) or looped.has(brace) { redundant.push(brace) }
   }
 
   removable = braces.filter(brace => not layers.in_skeleton.has(brace))

@@ -8,7 +8,7 @@ pub proof fn each_brace_holds(braces: [Square]) {
   if braces.size > 0 { each_brace_holds(braces[..braces.size - 1]) }
 }
 
-proof fn stays_grouped(strong: [Square], weak: [Square], a: Int, b: Int) {
+pub proof fn stays_grouped(strong: [Square], weak: [Square], a: Int, b: Int) {
   require holds_all(strong, weak), group(weak, a) == group(weak, b)
   claim group(strong, a) == group(strong, b)
 

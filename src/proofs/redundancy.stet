@@ -15,11 +15,11 @@ proof fn layers_decide(layers: Layers, braces: [Square], brace: Square) {
   require layers.are_of(braces), braces.has(brace)
   claim holds(all_but(braces, brace), brace)
     == (not layers.skeleton.has(brace)
-      or holds(all_but(layers.skeleton, brace) + layers.backup, brace))
+      or holds(all_but(layers.skeleton + layers.backup, brace), brace))
 
   others = all_but(braces, brace)
   if layers.skeleton.has(brace) {
-    few = all_but(layers.skeleton, brace) + layers.backup
+    few = all_but(layers.skeleton + layers.backup, brace)
     links.more_hold_as_much(others, few)
     links.more_hold_as_much(few, layers.backup)
     links.each_brace_holds(few)
