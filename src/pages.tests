@@ -85,3 +85,10 @@ test "no joint, dot or name is cut off a figure" (rows: Rows, columns: Columns, 
     expect points.all(((x, y)) => left < x < left + width and top < y < top + height)
   }
 }
+
+const caution = "so some groups look alike, and a loose square may look square"
+
+test "the key of a bare frame says that it has run out of colors" {
+  file = key(parse("1 1 1 1 1\n".repeat(4)))
+  expect shapes.texts(file).join(" ").contains("There are 9 groups but only 8 colors, {caution}.")
+}
