@@ -92,3 +92,24 @@ test "the key of a bare frame says that it has run out of colors" {
   file = key(parse("1 1 1 1 1\n".repeat(4)))
   expect shapes.texts(file).join(" ").contains("There are 9 groups but only 8 colors, {caution}.")
 }
+
+test "the key warns just when unlinked lines look alike" (rows: Rows, columns: Columns, seed: Int) {
+  set_time_limit(120s)
+  frame = plain.any_frame(rows, columns, seed)
+  file = key(frame)
+  groups = plain.ways_to_move(frame, model.braced_squares(frame)) + 1
+  picture = shapes.figures(file)[0]
+  colors = Set.of(shapes.labels(picture).map(label => copy label.color))
+
+  // A quarter turn takes each upright pole to the level pole that has the same tilt.
+  tilts = Set.of(shapes.segments(picture, "pole").map(((x1, y1, x2, y2)) => {
+    if x2 - x1 > y2 - y1 { (x2 - x1, y2 - y1) } else { (y2 - y1, x1 - x2) }
+  }))
+
+  words = shapes.texts(file).join(" ")
+  if min(colors.size, tilts.size) < groups {
+    expect words.contains("There are {groups} groups but only {colors.size} colors, {caution}.")
+  } else {
+    expect not words.contains(caution)
+  }
+}
