@@ -27,6 +27,7 @@
 - The leaning picture holds still the group of linked rows and columns that has the most columns,
   in front of a gray outline of the upright frame. The other groups share seven tilts and seven
   colors, so with more than eight groups some look alike, and a loose square may be drawn square.
+  The key then says so.
 - A new puzzle's first line is a comment with the command that makes it again. Its prices are 1 to 9.
 - `--spare` gives fewer braces than it asks for if the groups have no squares left for them.
 - A picture is never saved over its puzzle's file, or an exact copy of it, even if the puzzle came

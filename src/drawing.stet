@@ -22,6 +22,8 @@ const moving_colors: List<Text> = [
   "#d1372c", "#1769c9", "#8e44ad", "#d97a00", "#0b8f94", "#d6409f", "#7a8500",
 ]
 
+pub const color_count = 1 + moving_colors.size
+
 fn group_color(group: Size) -> Str {
   if group == 0 { ink } else { moving_colors[(group - 1) % moving_colors.size] }
 }

@@ -2,6 +2,7 @@
 import ./answer
 import ./drawing { Look }
 import ./frame { Frame, Square }
+import ./groups { Groups }
 import ./link_map
 import ./pose { Point }
 import ./svg { Box, Figure, Font, Page, Pen, margin, page_width }
@@ -69,6 +70,17 @@ fn add_panel(edit page: Page, heading: Str, figure: Figure, space: Box) {
   page.add(figure.placed(Box { ..space, y: space.y + 34, height: space.height - 34 }))
 }
 
+fn explain_groups(edit page: Page, groups: Groups) {
+  page.paragraph(
+    "Each brace links its row to its column. Linked rows and columns can only turn together, and each such group has a color here and in the first picture. The frame is rigid when they are all one group. New links are dotted."
+  )
+  if groups.count > drawing.color_count {
+    page.paragraph(
+      "There are {groups.count} groups but only {drawing.color_count} colors, so some groups look alike, and a loose square may look square. Go by the solid links."
+    )
+  }
+}
+
 // The teacher's key, which has the leaning frame beside the repaired one.
 pub fn key(frame: Frame) -> Text {
   solved = answer.solve(frame)
@@ -94,9 +106,7 @@ pub fn key(frame: Frame) -> Text {
     (:given(:blocked), "blocked"),
   ])
 
-  page.paragraph(
-    "Each brace links its row to its column. Linked rows and columns can only turn together, and each such group has a color here and in the first picture. The frame is rigid when they are all one group. New links are dotted."
-  )
+  explain_groups(edit page, Groups.of(frame, frame.braces()))
   add_link_map(edit page, link_map.solved(frame, bought), height: 200)
   for line in [
     "1. {solved.about_leaning()}",
