@@ -39,7 +39,8 @@ These hold for the answer to every frame, once it has been read:
   with it. The braces that are said to be able to go at once can do so without loosening anything,
   and no larger set could. Both lists are in reading order, with no brace twice.
 - Where the leaning joints are worked out, every pole keeps its exact length and every braced square
-  stays square. If the frame can lean, at least one square is out of shape.
+  stays square. If the frame can lean, at least one square is out of shape. None is turned inside
+  out, and each keeps more than a third of its area.
 
 And for every size, seed and choice of options, before the puzzle is written out:
 - A new puzzle can be solved, and has just one cheapest repair, which adds `--missing` braces.

@@ -77,6 +77,15 @@ pub spec fn Pose.is_square(self, square: Square) -> Bool {
     and @distance_squared((row + 1, column), (row, column + 1)) == 2 * pole_length * pole_length
 }
 
+// This would be 0 for a square that's folded flat, and negative for one that's inside out.
+pub spec fn Pose.area(self, square: Square) -> Int {
+  corner = (square.row, square.column)
+  right = (square.row, square.column + 1)
+  below = (square.row + 1, square.column)
+  (@x(right) - @x(corner)) * (@y(below) - @y(corner))
+    - (@y(right) - @y(corner)) * (@x(below) - @x(corner))
+}
+
 // The joints of poles that are laid end to end.
 fn chain(poles: [Point]) -> List<Point> {
   claim result.size == poles.size + 1
@@ -106,6 +115,11 @@ pub fn leaning(frame: Frame) -> Pose {
   // A frame that can lean is really drawn leaning.
   claim is_rigid(frame, frame.braces())
     or any square: Square { frame.has(square) and not result.is_square(square) }
+
+  // No square is turned inside out, or pressed too thin to see.
+  claim every square: Square {
+    if frame.has(square) { 3 * result.area(square) > pole_length * pole_length }
+  }
 
   groups = Groups.of(frame, frame.braces())
   proof links.each_brace_holds(frame.braces())
