@@ -44,10 +44,11 @@ proof fn loop_has_a_partner(braces: [Square], line: Size, brace: Square) {
   others = all_but(braces, brace)
   rest = off_line(braces, line)
   if braces.find_where(other => is_partner(braces, line, brace, other)) is some(at) {
+    // The loop goes out by the partner, and through the rest to this brace's far end.
     links.each_brace_holds(others)
-    prove holds(others, braces[at])
     links.stays_grouped(others, rest, far_end(braces[at], line), far_end(brace, line))
   } else {
+    // Only this brace leads out of its far end's group, and the line isn't in that group.
     bare_line_is_alone(rest, line)
     links.each_brace_holds(rest)
     stays_inside(others, rest, group(rest, far_end(brace, line)))
