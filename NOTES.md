@@ -6,6 +6,11 @@
   although only one of them can go. The answers also say how many can go at once.
 - **Is the frame fixed to the ground?** Here it isn't: it lies flat, as on a table. Pinning its feet
   would link all the columns, and the spec's rule counts only braces as links.
+- **Should `--spare` be exact?** Here the groups are chosen first, and get the spare braces that fit,
+  with no warning. So the usual frame with `--spare 3` has just two about a third of the time, and a
+  4 by 4 with the usual `--missing 3` has none. Choosing groups to fit would need a new option (rule 8).
+- **Should large frames be printable?** Here every frame is shrunk onto one page, so the key is hard
+  to read at 30 columns, and has just eight colors. It could use larger paper, or number the groups.
 
 ## Rules that must always hold
 1. A frame is called rigid exactly when its braces link all its rows and columns.
@@ -30,6 +35,8 @@
   The key then says so.
 - A new puzzle's first line is a comment with the command that makes it again. Its prices are 1 to 9.
 - `--spare` gives fewer braces than it asks for if the groups have no squares left for them.
+- `--blocked` always leaves one square open besides the repair's, if there is one, even at 100.
+- Without `--missing`, a frame that needs fewer than three braces is made with none.
 - A picture is never saved over its puzzle's file, or an exact copy of it, even if the puzzle came
   through a pipe. Any other file is replaced.
 - Pictures are scaled to fit A4, and the key's page grows longer if its answers need the room.

@@ -25,7 +25,8 @@ standard input. Columns are lettered from the left, and rows are numbered from t
     The cheapest repair costs 3: brace B3 for 1 and C3 for 2.
     The redundant braces are A1, B1, A2 and B2. Any one of them can go, but only one.
 
-The exit code is 2 for a bad option or puzzle, and 3 if the output can't be written.
+The exit code is 2 for a bad option or puzzle, 3 if the output can't be written, 102 if memory runs
+out, and 141 if the pipe that it prints to is closed.
 
 ## What's proved
 These hold for the answer to every frame, once it has been read:
@@ -58,4 +59,6 @@ libraries, such as its sorting and union-find.
 - That a new puzzle follows `--spare` and `--blocked`, and has prices of 1 to 9.
 - That a seed keeps making the same puzzle. Four whole files are pinned, and a checksum of 300 more.
 - Reading the options, reading and writing puzzle files, and never saving a picture over its puzzle.
-- That large frames finish: up to 1000 by 1000 for `new` and `solve`, and 150 by 200 for pictures.
+- That the key says so when it has more groups than colors.
+- That large frames finish within a minute: up to 1000 by 1000 or 1 by 600,000 for `new` and `solve`,
+  and 150 by 200 or 1 by 5,000 for pictures.
