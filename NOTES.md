@@ -1,16 +1,8 @@
 # Notes
 
 ## Open questions about the spec
-- **What makes a brace redundant?** Here, a brace is redundant if taking it out, and leaving all the
-  others in, lets nothing move that couldn't move before. So all four braces of a loop are redundant,
-  although only one of them can go. The answers also say how many can go at once.
-- **Is the frame fixed to the ground?** Here it isn't: it lies flat, as on a table. Pinning its feet
-  would link all the columns, and the spec's rule counts only braces as links.
-- **Should `--spare` be exact?** Here the groups are chosen first, and get the spare braces that fit,
-  with no warning. So the usual frame with `--spare 3` has just two about a third of the time, and a
-  4 by 4 with the usual `--missing 3` has none. Choosing groups to fit would need a new option (rule 8).
-- **Should large frames be printable?** Here every frame is shrunk onto one page, so the key is hard
-  to read at 30 columns, and has just eight colors. It could use larger paper, or number the groups.
+- **Are `Al` and `al` one pupil?** Here they're two, since the ticket only says that a name is trimmed.
+  So `feedback` needs a name's capitals as the answers have them.
 
 ## Rules that must always hold
 1. A frame is called rigid exactly when its braces link all its rows and columns.
@@ -22,8 +14,16 @@
 6. A brace is called redundant exactly when the frame is as stiff without it.
 7. Every puzzle that the program makes can be solved, and has just one cheapest repair.
 8. The command on a saved puzzle's first line makes that same puzzle, in every later version too.
+9. A pupil's repair is marked right exactly when it uses only priced squares, makes the frame rigid,
+   and no repair costs less.
+10. Advice always works: a finish makes the frame rigid, and every repair that's too dear gets a change
+    that keeps it rigid and saves what it says.
+11. In a pupil's picture every pole keeps its length, and every braced square, the pupil's too, stays
+    square.
 
 ## Other rules
+- A brace is redundant if it can go alone. So all four braces of a loop are, although only one can go.
+- The frame isn't pinned to the ground. Only braces link its rows and columns.
 - If a hand-written puzzle has several cheapest repairs, the answer gives just one: of two squares
   at one price, it prefers the earlier in reading order. A pupil's repair at the same cost is right too.
 - A puzzle file is ASCII or UTF-8. A line may end in LF, CR LF, CR or any other Unicode line break.
@@ -37,7 +37,19 @@
 - `--spare` gives fewer braces than it asks for if the groups have no squares left for them.
 - `--blocked` always leaves one square open besides the repair's, if there is one, even at 100.
 - Without `--missing`, a frame that needs fewer than three braces is made with none.
-- A picture is never saved over its puzzle's file, or an exact copy of it, even if the puzzle came
-  through a pipe. Any other file is replaced.
-- Pictures are scaled to fit A4, and the key's page grows longer if its answers need the room.
+- A picture is never saved over the file of its puzzle or its answers, or an exact copy of either, even
+  if that came through a pipe. Any other file is replaced.
+- Pictures are scaled to fit A4, and the key's page grows longer if its answers need the room. A pupil's
+  page is always A4, so a very long line of marking is set smaller.
 - A side can have up to 2^30 squares, so in practice memory is the only limit on a frame's size.
+- In a class's answers, `impossible` may be in either case. A square's letters and digits are ASCII, and
+  `b03` is B3. One in row 0, or too far out for any frame, is just outside the frame.
+- A name ends at the first colon. An accent counts the same whether it's typed as one character or two.
+  A byte that isn't UTF-8, or a control character other than a tab, is shown as U+FFFD.
+- Answers with no pupils aren't an error: the tally is `0 of 0 right.`
+- A pupil's squares are taken cheapest first, with ties in reading order, and one is wasted if it's
+  held by then. A finish keeps them all, and has the ties and the order of `solve`.
+- A repair that's too dear gets the one drop or swap that saves most. A tie goes to a drop, then to the
+  earliest square taken out, then to the earliest put in.
+- A pupil's page leaves out the braces that aren't allowed. It doesn't draw the finish or the swap's new
+  brace, and its poles are all one color.
