@@ -21,13 +21,22 @@ fn add_legend(edit page: Page, entries: [(Look, Text)]) {
   page.y += 44
 }
 
+// A line for a pupil to write on, which runs to the right margin.
+fn add_rule(edit page: Page, start: Point) {
+  pen = Pen { color: svg.faint, width: 1 }
+  page.add(pen.line("rule", start, Point { x: margin + text_width, y: start.y }))
+}
+
+// This goes beside the title, since the rest of the worksheet fills its page.
+fn add_name_line(edit page: Page) {
+  page.add(Font { size: 17 }.write(Point { x: 520, y: 76 }, "Name:"))
+  add_rule(edit page, Point { x: 580, y: 78 })
+}
+
 fn add_question(edit page: Page, question: Str) {
   page.paragraph(question)
   page.y += 36
-  rule = Pen { color: svg.faint, width: 1 }
-  page.add(
-    rule.line("rule", Point { x: margin, y: page.y }, Point { x: margin + text_width, y: page.y })
-  )
+  add_rule(edit page, Point { x: margin, y: page.y })
   page.y += 4
 }
 
@@ -41,6 +50,7 @@ pub fn sheet(frame: Frame) -> Text {
   var page = Page.new(
     "The poles meet at hinges, so a square can lean. A brace makes it two stiff triangles."
   )
+  add_name_line(edit page)
   page.add(drawing.puzzle(frame)
     .placed(Box { x: margin, y: page.y, width: text_width, height: 480 }))
   page.y += 480

@@ -15,6 +15,14 @@ test "the worksheet shows every square, and the names of the rows and columns" {
   expect file.contains(`width="210mm" height="297mm"`)
 }
 
+test "the worksheet has a line for the pupil's name, and one for each question" {
+  file = sheet(parse("/ 1"))
+  labels = shapes.labels(file)
+  name = try labels.first_where(label => label.words == "Name:")
+  [(left, y, right, _), _, _, _] = shapes.segments(file, "rule") else panic("it isn't four lines")
+  expect name.x < left and right - left >= 200 and (y - name.y).abs() <= 4
+}
+
 test "the key's pictures show the answer" {
   file = key(parse("/ / 4\n/ \\ x\n3 1 2"))
   fix = shapes.figures(file)[1]
