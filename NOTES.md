@@ -45,7 +45,7 @@
 - In a class's answers, `impossible` may be in either case. A square's letters and digits are ASCII, and
   `b03` is B3. One in row 0, or too far out for any frame, is just outside the frame.
 - A name ends at the first colon. An accent counts the same whether it's typed as one character or two.
-  A byte that isn't UTF-8, or a control character other than a tab, is shown as U+FFFD.
+  A byte that isn't UTF-8 is shown as U+FFFD, and on a page so is a character that SVG forbids.
 - Answers with no pupils aren't an error: the tally is `0 of 0 right.`
 - A pupil's squares are taken cheapest first, with ties in reading order, and one is wasted if it's
   held by then. A finish keeps them all, and has the ties and the order of `solve`.

@@ -36,15 +36,18 @@ fn with_plain_line_breaks(text: Str) -> Text {
   changed
 }
 
-pub fn parse(text: Str) -> Frame {
-  var cells = List<List<Cell>>()
-
+// Every line of a file, without its comment. A class's answers are split up in the same way.
+pub fn uncommented_lines(text: Str) -> List<Text> {
   // Some editors begin a file with a byte-order mark.
   tidied = with_plain_line_breaks(text.trim_prefix("\u{feff}"))
-  for index, line in tidied.lines() {
-    (before_comment, _) = line.cut('#')
+  tidied.lines().map(line => "{line.cut('#').0}")
+}
+
+pub fn parse(text: Str) -> Frame {
+  var cells = List<List<Cell>>()
+  for index, line in uncommented_lines(text) {
     var row = List<Cell>()
-    for word in before_comment.words() {
+    for word in line.words() {
       row.push(parse_cell(word) else fail Problem.bad_square(index + 1, row.size + 1))
     }
 
