@@ -15,7 +15,7 @@ pub type Cell = braced(Slant) | priced(Price) | blocked
 pub data Square { row: Index, column: Index }
 
 // Reading order goes along each row from the left, and takes the rows from the top.
-pub spec fn Square.is_before(self, other: Square) -> Bool {
+pub fn Square.is_before(self, other: Square) -> Bool {
   @row < other.row or (@row == other.row and @column < other.column)
 }
 

@@ -83,6 +83,58 @@ pub fn redundant(frame: Frame) -> List<Square> {
   braces.filter(brace => ways_to_move(frame, braces.filter(other => other != brace)) == ways)
 }
 
+// The priced squares, in reading order.
+pub fn offers(frame: Frame) -> List<(Square, Int)> {
+  var priced = List<(Square, Int)>()
+  for row, cells in frame.cells {
+    for column, cell in cells {
+      if cell is :priced(price) { priced.push((Square { row, column }, price)) }
+    }
+  }
+
+  priced
+}
+
+// Buys squares at random, and now and then a useless one, until the frame is rigid or none is left.
+pub fn any_purchases(frame: Frame, seed: Int) -> List<(Square, Int)> {
+  var rng = random.new(seed), shuffled = offers(frame), braces = model.braced_squares(frame)
+  rng.shuffle(edit shuffled)
+  waste_chance = [0.0, 0.05, 0.5][rng.below(3)]
+  var ways = ways_to_move(frame, braces)
+  for (square, _) in shuffled {
+    if ways == 0 { break }
+    ways_left = ways_to_move(frame, braces + [square])
+    if ways_left < ways or rng.chance(waste_chance) { braces.push(square) }
+    ways = ways_left
+  }
+
+  offers(frame).filter(((square, _)) => braces.has(square))
+}
+
+// Tries every drop and then every move, in reading order, and keeps the first that saves most.
+pub fn best_change(frame: Frame, purchases: [(Square, Int)]) -> (Square, Square?, Int)? {
+  braces = model.braced_squares(frame) + purchases.map(((square, _)) => square)
+  var tries: List<(Square, Square?, Int)> = []
+  for (out, price) in purchases { tries.push((out, none, price)) }
+  others = offers(frame).filter(offer => not purchases.has(offer))
+  for (out, price) in purchases {
+    for (into, new_price) in others { tries.push((out, into, price - new_price)) }
+  }
+
+  var best: (Square, Square?, Int)? = none, most = 0
+  for (out, into, saving) in tries {
+    if saving <= most { continue }
+    var changed = braces.filter(brace => brace != out)
+    if into is some(square) { changed.push(square) }
+    if ways_to_move(frame, changed) == 0 {
+      best = (out, into, saving)
+      most = saving
+    }
+  }
+
+  best
+}
+
 test "links tell how many ways the joints of a printed puzzle can move" (seed: Int) {
   set_time_limit(120s)
   frame = any_frame(6, 7, seed)

@@ -62,6 +62,17 @@ pub fn cost_of(frame: Frame, squares: [Square]) -> i128 {
   squares.sum(square => i128(frame.price(square)))
 }
 
+pub fn cheapest_first(frame: Frame, take squares: List<Square>) -> List<Square> {
+  proved require in_reading_order(squares)
+  claim in_order_of_preference(frame, result)
+  claim every square: Square { result.has(square) == (old squares).has(square) }
+
+  spec unsorted = squares
+  squares.sort_by_int(square => frame.price(square))
+  proof sorted_by_preference(frame, unsorted, squares)
+  squares
+}
+
 // Returns none if the blocked squares leave no way to make the frame rigid. A rigid frame's repair
 // is empty. Of two squares at one price, it prefers the earlier in reading order.
 pub fn cheapest(frame: Frame) -> Repair? {
@@ -95,10 +106,7 @@ pub fn cheapest(frame: Frame) -> Repair? {
   }
 
   braces = frame.braces()
-  var offers = frame.offers()
-  spec unsorted = offers
-  offers.sort_by_int(square => frame.price(square))
-  proof sorted_by_preference(frame, unsorted, offers)
+  offers = cheapest_first(frame, frame.offers())
   squares = links.needed(braces, offers)
 
   // The offers are in order of preference, so the first loose one is always the best loose one.
