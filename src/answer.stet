@@ -39,11 +39,12 @@ pub fn solve(frame: Frame) -> Answer {
   claim result.redundancy.removable.is_empty() == result.redundancy.redundant.is_empty()
 
   // Ties and the order of each list are as those two functions claim.
-  claim result.repair == repair.cheapest(frame) and result.redundancy == redundancy.find(frame)
+  claim result.repair == repair.cheapest(frame, frame.braces())
+    and result.redundancy == redundancy.find(frame)
 
   Answer {
     stands: links.stands(frame),
-    repair: repair.cheapest(frame),
+    repair: repair.cheapest(frame, frame.braces()),
     redundancy: redundancy.find(frame),
   }
 }

@@ -73,17 +73,17 @@ pub fn cheapest_first(frame: Frame, take squares: List<Square>) -> List<Square> 
   squares
 }
 
-// Returns none if the blocked squares leave no way to make the frame rigid. A rigid frame's repair
-// is empty. Of two squares at one price, it prefers the earlier in reading order.
-pub fn cheapest(frame: Frame) -> Repair? {
+// What to add to these braces. Returns none if the blocked squares leave no way to make the frame
+// rigid. A rigid frame's repair is empty. Of two squares at one price, it prefers the earlier in
+// reading order.
+pub fn cheapest(frame: Frame, braces: [Square]) -> Repair? {
   claim if result is some(repair) {
-    is_repair(frame, frame.braces(), repair.squares)
-      and repair.cost == total_price(frame, repair.squares)
+    is_repair(frame, braces, repair.squares) and repair.cost == total_price(frame, repair.squares)
   }
 
   // If any repair exists, this finds one that costs no more.
   claim every rival: List<Square> {
-    if is_repair(frame, frame.braces(), rival) {
+    if is_repair(frame, braces, rival) {
       result is some(repair) and repair.cost <= total_price(frame, rival)
     }
   }
@@ -94,18 +94,16 @@ pub fn cheapest(frame: Frame) -> Repair? {
   }
 
   // Nobody adds a brace that isn't needed, even a free one.
-  claim if result is some(repair) { needs_each(frame, frame.braces(), repair.squares) }
+  claim if result is some(repair) { needs_each(frame, braces, repair.squares) }
 
   // Only a rigid frame has an empty repair, and it has no other.
-  claim is_rigid(frame, frame.braces()) == (result is some(repair) and repair.squares.is_empty())
+  claim is_rigid(frame, braces) == (result is some(repair) and repair.squares.is_empty())
 
   // Ties go by reading order. The squares are listed cheapest first, and none of them twice.
   claim if result is some(repair) {
-    is_greedy(frame, frame.braces(), repair.squares)
-      and in_order_of_preference(frame, repair.squares)
+    is_greedy(frame, braces, repair.squares) and in_order_of_preference(frame, repair.squares)
   }
 
-  braces = frame.braces()
   offers = cheapest_first(frame, frame.offers())
   squares = links.needed(braces, offers)
 
