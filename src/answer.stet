@@ -50,12 +50,16 @@ pub fn solve(frame: Frame) -> Answer {
 }
 
 // Joins words as in "A1, B2 and C3".
-fn listed(words: [Text]) -> Text {
+pub fn listed(words: [Text]) -> Text {
   if words.size < 2 { return words.join("") }
   "{words[..words.size - 1].join(", ")} and {words[words.size - 1]}"
 }
 
-fn names(squares: [Square]) -> Text { listed(squares.map(square => square.name())) }
+pub fn names(squares: [Square]) -> Text { listed(squares.map(square => square.name())) }
+
+pub fn purchases(frame: Frame, squares: [Square]) -> Text {
+  listed(squares.map(square => "{square.name()} for {frame.price(square)}"))
+}
 
 pub fn Answer.about_leaning(self) -> Text {
   if @stands { "The frame is rigid." } else { "The frame can lean." }
@@ -64,8 +68,7 @@ pub fn Answer.about_leaning(self) -> Text {
 pub fn Answer.about_repair(self, frame: Frame) -> Text {
   some(fix) = @repair else return "It can't be repaired: too many squares are blocked."
   if fix.squares.is_empty() { return "It needs no repair." }
-  purchases = fix.squares.map(square => "{square.name()} for {frame.price(square)}")
-  "The cheapest repair costs {fix.cost}: brace {listed(purchases)}."
+  "The cheapest repair costs {fix.cost}: brace {purchases(frame, fix.squares)}."
 }
 
 pub fn Answer.about_redundancy(self) -> Text {
