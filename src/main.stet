@@ -3,20 +3,27 @@ import cli
 import io
 import system
 import ./answer
+import ./class_text
 import ./frame { Frame, Side }
 import ./maker { Percent, Recipe }
 import ./pages
+import ./pupil { Pupil }
 import ./puzzle_text
+import ./remarks
 
-// Makes and solves puzzles about bracing a grid of hinged poles.
+// Makes, solves and marks puzzles about bracing a grid of hinged poles.
 //
 // A puzzle file has a line for each row and a word for each square: / or \ for a brace, x for a
 // blocked square, or the price of adding a brace. Name the file as - to read standard input.
+//
+// A class's answers have a line for each pupil, such as "Al: B3, C3" or "Bo: impossible".
 type Command =
   | new(New)                               // make a puzzle file
   | solve(puzzle: cli.FileOrDash)          // print the answer in words
   | sheet(puzzle: cli.FileOrDash, Output)  // draw the pupils' worksheet, as SVG
   | key(puzzle: cli.FileOrDash, Output)    // draw the leaning frame and the fix, as SVG
+  // mark a class's repairs
+  | mark(puzzle: cli.FileOrDash, answers: cli.FileOrDash)
 
 data New {
   rows: Side = 6,         // how many squares high
@@ -48,6 +55,18 @@ fn parse(bytes: [u8]) -> Frame {
   puzzle_text.parse(bytes.utf8_lossy()) catch problem { fail Failure.bad_input(problem.message()) }
 }
 
+fn read_both(puzzle: Path?, answers: Path?) -> [List<u8>; 2] {
+  if puzzle is none and answers is none {
+    fail Failure.bad_input("the puzzle and the answers can't both come from standard input")
+  }
+
+  [read(puzzle), read(answers)]
+}
+
+fn parse_class(bytes: [u8]) -> List<Pupil> {
+  class_text.parse(bytes.utf8_lossy()) catch problem { fail Failure.bad_input(problem.message()) }
+}
+
 fn write(out: Path?, text: Str) {
   io.save_or_print(out, add => add(text)) catch e { fail Failure.write_failed("{e}") }
 }
@@ -70,6 +89,11 @@ fn draw(puzzle: Path?, out: Path?, page: fn(Frame) -> Text) {
   }
 
   write(out, page(frame))
+}
+
+fn mark(puzzle: Path?, answers: Path?) {
+  [puzzle_bytes, class_bytes] = read_both(puzzle, answers)
+  write(none, remarks.report(parse(puzzle_bytes), parse_class(class_bytes)))
 }
 
 // The file begins with a comment that says how to make it again.
@@ -96,6 +120,7 @@ fn run(command: Command) {
     :solve(puzzle) => write(none, answer.report(parse(read(puzzle.path()))))
     :sheet(puzzle, output) => draw(puzzle.path(), output.out?.path(), pages.sheet)
     :key(puzzle, output) => draw(puzzle.path(), output.out?.path(), pages.key)
+    :mark(puzzle, answers) => mark(puzzle.path(), answers.path())
   }
 }
 

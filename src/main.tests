@@ -73,6 +73,37 @@ test "a picture replaces any file but its puzzle, however that's read" (seed: In
   })
 }
 
+test "mark reads either file from standard input, but not both" with scenarios {
+  class = "Al: A3 C1\n"
+  marks = CommandResult {
+    stdout: "Al: rigid for 7, which is 4 too much. Swap C1 for C3 to save 2.\n0 of 1 right.\n",
+  }
+
+  with_tool(() => {
+    write_file("class.txt", class)
+    expect run_command("mark shed.txt class.txt") == marks
+    expect run_command("mark - class.txt", input: shed) == marks
+    expect run_command("mark shed.txt -", input: class) == marks
+    expect run_command("mark - -", input: shed)
+      == refusal("the puzzle and the answers can't both come from standard input")
+    expect run_command("mark shed.txt lost.txt") == refusal("\"lost.txt\": no such file or folder")
+  })
+}
+
+test "a mistake in the answers gives its line, and marks nobody" with scenarios {
+  (line, reason) = each(
+    ("Al: C1 B3", "this name is already on line 2"),
+    ("Cy C1", "expected a name, a colon and then the squares"),
+    (": C1", "there's no name before the colon"),
+    ("Cy: C1 and B3", "word 2 after the colon isn't a square such as B3, or `impossible` alone"),
+  )
+
+  with_tool(() => {
+    write_file("class.txt", "# Year 8\nAl: B3 C3\n\nBo: A3\n{line}\n")
+    expect run_command("mark shed.txt class.txt") == refusal("line 5 of the answers: {reason}")
+  })
+}
+
 test "a new puzzle's first line makes it again" with scenarios {
   with_tool(() => {
     expect run_command("new -o made.txt") == CommandResult {}
