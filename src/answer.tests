@@ -15,19 +15,6 @@ expect report(parse("3 1 2")).contains("costs 6: brace B1 for 1, C1 for 2 and A1
 expect solve(parse("/ / /\n/ / /")).about_redundancy()
   == "The redundant braces are A1, B1, C1, A2, B2 and C2. At most 2 can go at once, such as B2 and C2."
 
-fn in_words(items: [Text]) -> Text {
-  var words = ""
-  for at, item in items {
-    if at > 0 {
-      words.add(if at == items.size - 1 { " and " } else { ", " })
-    }
-
-    words.add(item)
-  }
-
-  words
-}
-
 test "the words say whether it leans, and what to buy" (rows: Rows, columns: Columns, seed: Int) {
   set_time_limit(120s)
   frame = plain.any_frame(rows, columns, seed)
@@ -43,7 +30,8 @@ test "the words say whether it leans, and what to buy" (rows: Rows, columns: Col
       expect fix == "It needs no repair."
     }
     some(bought) => {
-      purchases = in_words(bought.map(((square, price)) => "{plain.name(square)} for {price}"))
+      purchases =
+        plain.in_words(bought.map(((square, price)) => "{plain.name(square)} for {price}"))
       expect leaning == "The frame can lean."
       expect fix == "The cheapest repair costs {plain.cost(bought)}: brace {purchases}."
     }
@@ -60,7 +48,7 @@ test "the words say which braces can go, and how many" (rows: Rows, columns: Col
 
   // Each brace that has to stay takes away one of the bare frame's ways to move.
   most = braces.size - (rows + columns - 1 - ways)
-  opening = "The redundant braces are {in_words(plain.redundant(frame).map(plain.name))}."
+  opening = "The redundant braces are {plain.in_words(plain.redundant(frame).map(plain.name))}."
   match most {
     0 => expect line == "No brace is redundant."
     1 => expect line == "{opening} Any one of them can go, but only one."
@@ -69,7 +57,7 @@ test "the words say which braces can go, and how many" (rows: Rows, columns: Col
       example = try line.strip_prefix("{opening} At most {most} can go at once, such as ")
       named = example.replace(",", "").replace(".", "").split_text(" ").map(word => "{word}")
       gone = braces.filter(brace => named.has(plain.name(brace)))
-      expect gone.size == most and example == "{in_words(gone.map(plain.name))}."
+      expect gone.size == most and example == "{plain.in_words(gone.map(plain.name))}."
       expect plain.ways_to_move(frame, braces.filter(brace => not gone.has(brace))) == ways
     }
   }

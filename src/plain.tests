@@ -34,6 +34,19 @@ pub fn letters(column: Int) -> Text {
 
 pub fn name(square: Square) -> Text { "{letters(square.column)}{square.row + 1}" }
 
+pub fn in_words(items: [Text]) -> Text {
+  var words = ""
+  for at, item in items {
+    if at > 0 {
+      words.add(if at == items.size - 1 { " and " } else { ", " })
+    }
+
+    words.add(item)
+  }
+
+  words
+}
+
 // A label for each row and then each column, which is the same for those that are linked.
 pub fn labels(frame: Frame, braces: [Square]) -> List<Int> {
   var of_line: List<Int> = List.filled_by(frame.rows + frame.columns, line => line)

@@ -1,4 +1,7 @@
 import ./class_text
+import ./model { SmallSide }
+import ./plain { Columns, Rows }
+import ./plain_marking
 import ./puzzle_text
 
 fn marked(puzzle: Str, answers: Str) -> Text {
@@ -113,4 +116,31 @@ test "a total can be more than the highest price" {
   most = Int.max_value()
   expect marked("/ {most} {most}\n/ 0 0", "Al: B1 C1").lines()[0]
     == "Al: rigid for 18446744073709551614, which is 18446744073709551614 too much. Swap B1 for B2 to save {most}."
+}
+
+fn expect_plain_marks(frame: Frame, seed: Int, pupils: Int) {
+  var answers = "", expected = ""
+  for number in 0..pupils {
+    squares = plain_marking.any_squares(frame, seed +% number)
+    answers.add("Pupil {number}: {squares.map(plain.name).join(" ")}\n")
+    expected.add("Pupil {number}: {plain_marking.remark(frame, squares)}\n")
+  }
+
+  answers.add("Al: impossible")
+  expected.add(match plain.repair(frame) {
+    none => "Al: right, it can't be repaired.\n"
+    some(_) => "Al: wrong, it can be repaired.\n"
+  })
+
+  tally = "{expected.count(": right")} of {pupils + 1} right.\n"
+  expect report(frame, class_text.parse(answers)) == expected + tally
+}
+
+test "a plain marker agrees on small frames" (rows: SmallSide, columns: SmallSide, seed: Int) {
+  expect_plain_marks(model.small_frame(rows, columns, seed), seed, pupils: 30)
+}
+
+test "a plain marker agrees on large frames" (rows: Rows, columns: Columns, seed: Int) {
+  set_time_limit(120s)
+  expect_plain_marks(plain.any_frame(rows, columns, seed), seed, pupils: 4)
 }
