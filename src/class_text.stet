@@ -49,13 +49,12 @@ fn parse_attempt(text: Str, line: Int) -> Attempt {
   words = unicode.words(spaced)
   if words is [word] and word.equals_no_case_ascii("impossible") { return :impossible }
 
-  // A set keeps the order in which its items were first added.
   var places = Set<Place>()
   for index, word in words {
     places.add(parse_place(word) else fail Problem { line, mistake: :bad_word(index + 1) })
   }
 
-  :brace(places.keys())
+  :brace(places)
 }
 
 // An accented letter may be typed as one character or two, which look the same.

@@ -13,6 +13,11 @@ const new_brace_fill = "#d3f2dc"
 const braced_fill = "#f8e9cf"
 const blocked_fill = "#d9dde2"
 
+// A photocopy loses the colors, so these differ from an old brace and each other in their shape
+// too.
+const new_brace_pen = Pen { color: new_brace_color, width: 38 }
+const unwanted_pen = Pen { color: "#a3261c", width: 30, dashes: "1 45" }
+
 // How far the name of a row or a column is from the frame, and the room that's left for it.
 const name_gap = 120
 const padding = 220
@@ -28,8 +33,14 @@ fn group_color(group: Size) -> Str {
   if group == 0 { ink } else { moving_colors[(group - 1) % moving_colors.size] }
 }
 
-// How a square is shown. A pupil sees only the cells, and the key has the others too.
-pub type Look = given(Cell) | redundant(Slant) | bought(Price) | passed_over(Price)
+// How a square is shown. The worksheet has only the given cells. A pupil's brace is unwanted if
+// it's wasted, or should be dropped or swapped.
+pub type Look =
+  | given(Cell)
+  | redundant(Slant)
+  | bought(Price)
+  | unwanted(Price)
+  | passed_over(Price)
 
 // The corners of a square, clockwise from the top left.
 fn corners(pose: Pose, square: Square) -> [Point; 4] {
@@ -63,12 +74,16 @@ fn braced_square(pose: Pose, square: Square, slant: Slant, pen: Pen, kind: Str) 
 }
 
 // A new brace, with its price on a tag.
-fn bought_square(pose: Pose, square: Square, price: Price) -> Html {
+fn tagged_brace(pose: Pose, square: Square, price: Price, pen: Pen, kind: Str) -> Html {
   middle = center(pose, square)
+  brace = diagonal(pose, square, :rising, pen, kind)
+  tag = Pen { color: pen.color, width: 14 }.ring(middle, 88)
+  "{brace}{tag}{Font { size: 125, weight: "bold" }.label(middle, "{price}", room: 160)}"
+}
+
+fn bought_square(pose: Pose, square: Square, price: Price) -> Html {
   fill = svg.polygon("bought", corners(pose, square), new_brace_fill)
-  brace = diagonal(pose, square, :rising, Pen { color: new_brace_color, width: 38 }, "new brace")
-  tag = Pen { color: new_brace_color, width: 14 }.ring(middle, 88)
-  "{fill}{brace}{tag}{Font { size: 125, weight: "bold" }.label(middle, "{price}", room: 160)}"
+  "{fill}{tagged_brace(pose, square, price, new_brace_pen, "new brace")}"
 }
 
 // This is a no-entry sign, since a cross would look like a pair of braces.
@@ -93,6 +108,7 @@ fn draw_square(pose: Pose, square: Square, look: Look) -> Html {
     :given(:priced(price)) => Font { size: 130 }.label(middle, "{price}", room: 270)
     :redundant(slant) => braced_square(pose, square, slant, redundant_pen, "redundant brace")
     :bought(price) => bought_square(pose, square, price)
+    :unwanted(price) => tagged_brace(pose, square, price, unwanted_pen, "unwanted brace")
     :passed_over(price) => Font { size: 110, color: "#7d8793" }.label(middle, "{price}", room: 270)
   }
 }
@@ -185,15 +201,14 @@ pub fn repaired(frame: Frame, bought: Set<Square>, redundant: Set<Square>) -> Fi
   })
 }
 
-// The frame as it leans, in front of the outline of where it stood.
-pub fn leaning(frame: Frame) -> Figure {
-  leant = pose.leaning(frame)
-  groups = Groups.of(frame, frame.braces())
-  colors = Colors.by_group(groups)
-  braces = frame.braces().map(square => {
-    draw_square(leant, square, :given(frame.cells[square.row][square.column]))
-  })
-
+// Draws the frame's poles over its squares, in front of the outline of where it stood.
+fn before_outline(
+  frame: Frame,
+  leant: Pose,
+  groups: Groups,
+  colors: Colors,
+  squares: List<Html>,
+) -> Figure {
   // The outline shares the pole at the foot of the anchor's column, which hasn't moved.
   upright = pose.upright(frame)
   shift = leant.joint(frame.rows, groups.anchor).minus(upright.joint(frame.rows, groups.anchor))
@@ -204,8 +219,36 @@ pub fn leaning(frame: Frame) -> Figure {
   shadow = svg.polygon("outline", outline, "#eef1f4")
   Figure {
     bounds: Box.around(joints(leant) + outline, padding),
-    shapes: "{shadow}{braces}{poles(leant, colors)}{hinges(leant)}{names(frame, leant, colors)}",
+    shapes: "{shadow}{squares}{poles(leant, colors)}{hinges(leant)}{names(frame, leant, colors)}",
   }
+}
+
+// The frame as it leans, with a color for each group.
+pub fn leaning(frame: Frame) -> Figure {
+  leant = pose.leaning(frame)
+  groups = Groups.of(frame, frame.braces())
+  braces = frame.braces().map(square => {
+    draw_square(leant, square, :given(frame.cells[square.row][square.column]))
+  })
+
+  before_outline(frame, leant, groups, Colors.by_group(groups), braces)
+}
+
+// The frame with a pupil's braces, which is leaning if it still can.
+pub fn attempted(frame: Frame, bought: [Square], unwanted: Set<Square>) -> Figure {
+  leant = pose.leaning(frame, bought)
+  is_bought = Set.of(bought)
+  squares = frame.squares().map(square => {
+    draw_square(leant, square, match frame.cells[square.row][square.column] {
+      :priced(price) if unwanted.has(square) => :unwanted(price)
+      :priced(price) if is_bought.has(square) => :bought(price)
+      :priced(price) => :passed_over(price)
+      cell => :given(cell)
+    })
+  })
+
+  groups = Groups.of(frame, frame.braces() + bought)
+  before_outline(frame, leant, groups, Colors.plain(frame, ink), squares)
 }
 
 // One square by itself, for a legend.

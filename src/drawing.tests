@@ -2,6 +2,8 @@
 import ./model
 import ./pages
 import ./plain { Columns, Rows }
+import ./plain_marking
+import ./pupil { Place, Pupil }
 import ./shapes
 
 const side = 325
@@ -123,6 +125,14 @@ test "a legend's words go with its samples" {
     "new brace, price = 5, bought fill, solid rising new brace",
     "blocked = blocked fill, sign",
   ]
+
+  // Without any color, a price tells a pupil's brace from an old one, and dashes an unwanted one.
+  expect legend(feedback_on(frame, [])) == [
+    "old brace = braced fill, solid rising brace",
+    "your brace, price = 5, bought fill, solid rising new brace",
+    "wasted, drop or swap = 5, dashed rising unwanted brace",
+    "blocked = blocked fill, sign",
+  ]
 }
 
 test "the leaning picture is the proved pose, with each brace at its slant" (
@@ -134,7 +144,12 @@ test "the leaning picture is the proved pose, with each brace at its slant" (
   frame = plain.any_frame(rows, columns, seed)
   file = pages.key(frame)
   picture = shapes.figures(file)[0]
-  leant = pose.leaning(frame)
+  expect_pose(picture, shapes.tagged(picture, "circle"), frame, pose.leaning(frame))
+}
+
+// The poles, the hinges' rings and the old braces are all where the pose has them.
+fn expect_pose(picture: Str, rings: [Str], frame: Frame, leant: Pose) {
+  Frame { rows, columns, .. } = frame
   var wanted = List<List<(Int, Int)>>(), hinges = List<(Int, Int)>()
   for row in 0..=rows {
     for column in 0..=columns {
@@ -150,7 +165,7 @@ test "the leaning picture is the proved pose, with each brace at its slant" (
   }
 
   expect shapes.elements(picture, "pole").map(shapes.ends).sorted() == wanted.sorted()
-  expect shapes.tagged(picture, "circle").map(ring => shapes.point(ring, "cx", "cy")) == hinges
+  expect rings.map(ring => shapes.point(ring, "cx", "cy")) == hinges
 
   diagonals = model.braced_squares(frame).map(square => {
     Square { row, column } = square
@@ -230,4 +245,50 @@ test "the leaning picture's names and colors follow the groups" (
   expect colored.count(((_, color)) => color == ink) == 1
   still = colors[rows..].count(color => color == ink)
   expect of_line.all(group => of_line[rows..].count(other => other == group) <= still)
+}
+
+fn feedback_on(frame: Frame, squares: [Square]) -> Text {
+  places = Set.of(squares.map(square => Place.square(square)))
+  pages.feedback(frame, Pupil { name: "Al", attempt: :brace(places) })
+}
+
+// The squares that a line of marking calls wasted, or says to drop or swap.
+fn blamed(remark: Str) -> List<Text> {
+  for (opening, closing) in [("Wasted: ", "."), ("Drop ", " "), ("Swap ", " ")] {
+    rest = remark.cut_text(opening).1 else continue
+    return rest.cut_text(closing).0.words().map(word => word.replace(",", ""))
+  }
+
+  []
+}
+
+test "a pupil's picture is the proved pose, and agrees with the line of marking" (
+  rows: Rows,
+  columns: Columns,
+  seed: Int,
+) {
+  set_time_limit(120s)
+  frame = plain.any_frame(rows, columns, seed)
+  squares = plain_marking.any_squares(frame, seed)
+  file = feedback_on(frame, squares)
+  remark = plain_marking.remark(frame, squares)
+  expect shapes.texts(file).join(" ").contains("Al: {remark}")
+
+  picture = shapes.figures(file)[0]
+  bought = plain.offers(frame).map(((square, _)) => square).filter(square => squares.has(square))
+  leant = pose.leaning(frame, bought)
+  rings = shapes.tagged(picture, "circle").filter(ring => shapes.attribute(ring, "stroke") == ink)
+  expect_pose(picture, rings, frame, leant)
+
+  blamed_names = blamed(remark)
+  for (kind, is_blamed) in [("new brace", false), ("unwanted brace", true)] {
+    wanted = bought.filter(square => blamed_names.has(plain.name(square)) == is_blamed)
+    drawn = shapes.elements(picture, kind)
+    expect drawn.all(line => shapes.is_dashed(line) == is_blamed)
+    expect drawn.map(shapes.ends)
+      == wanted.map(it => between(leant, (it.row + 1, it.column), (it.row, it.column + 1)))
+  }
+
+  prices = plain.offers(frame).map(((_, price)) => "{price}")
+  expect shapes.texts(picture) == prices + lines_of(frame, leant).map(line => copy line.0)
 }

@@ -21,6 +21,15 @@ pub type Verdict =
 
 pub fn Verdict.is_right(self) -> Bool { self is :rightly_gave_up | :right(_) }
 
+// The pupil's braces that are wasted, or that should be dropped or swapped.
+pub fn Verdict.unwanted(self) -> List<Square> {
+  match self {
+    :leans(_, squares, _) => squares
+    :too_dear(_, _, advice) => [advice.out]
+    :rightly_gave_up | :wrongly_gave_up | :not_allowed(_) | :right(_) => []
+  }
+}
+
 fn fault(frame: Frame, place: Place) -> Fault? {
   :square(square) = place else return :outside
   match frame.cell(square) {
@@ -61,7 +70,7 @@ pub fn mark(frame: Frame, attempt: Attempt) -> Verdict {
     return if repair.cheapest(frame, braces) is none { :rightly_gave_up } else { :wrongly_gave_up }
   }
 
-  refused = faults(frame, places)
+  refused = faults(frame, places.keys())
   if not refused.is_empty() { return :not_allowed(refused) }
   mark_purchases(frame, braces, attempt.bought(frame))
 }

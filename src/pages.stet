@@ -4,7 +4,10 @@ import ./drawing { Look }
 import ./frame { Frame, Square }
 import ./groups { Groups }
 import ./link_map
+import ./marking
 import ./pose { Point }
+import ./pupil { Pupil }
+import ./remarks
 import ./svg { Box, Figure, Font, Page, Pen, margin, page_width }
 
 const text_width = page_width - 2 * margin
@@ -127,5 +130,24 @@ pub fn key(frame: Frame) -> Text {
     page.y += 8
   }
 
+  page.file()
+}
+
+// The page that's handed back to a pupil.
+pub fn feedback(frame: Frame, pupil: Pupil) -> Text {
+  verdict = marking.mark(frame, pupil.attempt)
+  var page =
+    Page.new("The frame is drawn with your braces added. If it can still lean, it's shown leaning.")
+  page.paragraph(remarks.line(frame, pupil.name, verdict))
+  figure = drawing.attempted(frame, pupil.attempt.bought(frame), Set.of(verdict.unwanted()))
+  page.add(figure.placed(Box { x: margin, y: page.y + 20, width: text_width, height: 640 }))
+  page.y += 670
+  add_legend(edit page, [
+    (:given(:braced(:rising)), "old brace"),
+    (:bought(5), "your brace, price"),
+    (:unwanted(5), "wasted, drop or swap"),
+  ])
+
+  add_legend(edit page, [(:given(:blocked), "blocked")])
   page.file()
 }

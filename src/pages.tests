@@ -1,5 +1,7 @@
 import ./model { SmallSide }
 import ./plain { Columns, Rows }
+import ./plain_marking
+import ./pupil { Place }
 import ./puzzle_text { parse }
 import ./shapes
 
@@ -37,15 +39,14 @@ expect shapes.texts(key(parse("/"))).has(each("It stands", "No fix is needed"))
 expect shapes.texts(key(parse("/ x"))).has(each("How it leans", "No fix is possible"))
 expect shapes.texts(key(parse("/ 1"))).has(each("How it leans", "The cheapest fix"))
 
-test "nothing is stretched in the drawn picture" (rows: SmallSide, columns: SmallSide, seed: Int) {
-  frame = model.small_frame(rows, columns, seed)
-  file = key(frame)
+fn expect_nothing_stretched(file: Str, frame: Frame, kinds_of_brace: [Str]) {
+  Frame { rows, columns, .. } = frame
   picture = shapes.figures(file)[0]
   poles = shapes.segments(picture, "pole")
   expect poles.size == rows * (columns + 1) + columns * (rows + 1)
   expect poles.all(pole => shapes.length_squared(pole) == 325 * 325)
 
-  braces = shapes.segments(picture, "brace")
+  braces = kinds_of_brace.flat_map(kind => shapes.segments(picture, kind))
   expect braces.size == model.braced_squares(frame).size
   expect braces.all(brace => shapes.length_squared(brace) == 2 * 325 * 325)
 
@@ -54,6 +55,28 @@ test "nothing is stretched in the drawn picture" (rows: SmallSide, columns: Smal
   expect Set.of(ends).size == (rows + 1) * (columns + 1)
   expect poles.any(((x1, y1, x2, y2)) => x1 != x2 and y1 != y2)
     == (model.ways_to_move(frame, model.braced_squares(frame)) > 0)
+}
+
+test "nothing is stretched in the drawn picture" (rows: SmallSide, columns: SmallSide, seed: Int) {
+  frame = model.small_frame(rows, columns, seed)
+  expect_nothing_stretched(key(frame), frame, ["brace"])
+}
+
+fn pupil_with(squares: [Square]) -> Pupil {
+  Pupil { name: "Al", attempt: :brace(Set.of(squares.map(square => Place.square(square)))) }
+}
+
+test "nothing is stretched in a pupil's picture" (rows: SmallSide, columns: SmallSide, seed: Int) {
+  frame = model.small_frame(rows, columns, seed)
+  squares = plain_marking.any_squares(frame, seed)
+  expect_nothing_stretched(
+    feedback(frame, pupil_with(squares)),
+    plain_marking.braced(frame, squares),
+    ["brace", "new brace", "unwanted brace"],
+  )
+
+  gave_up = feedback(frame, Pupil { name: "Al", attempt: :impossible })
+  expect_nothing_stretched(gave_up, frame, ["brace"])
 }
 
 test "the key has the whole answer in words, on its page" (
@@ -84,7 +107,12 @@ test "the key has the whole answer in words, on its page" (
 test "no joint, dot or name is cut off a figure" (rows: Rows, columns: Columns, seed: Int) {
   set_time_limit(120s)
   frame = plain.any_frame(rows, columns, seed)
-  file = if each(true, false) { sheet(frame) } else { key(frame) }
+  file = match each("sheet", "key", "feedback") {
+    "sheet" => sheet(frame)
+    "key" => key(frame)
+    else => feedback(frame, pupil_with(plain_marking.any_squares(frame, seed)))
+  }
+
   for figure in shapes.figures(file) {
     (left, top, width, height) = shapes.view(figure)
     points = shapes.tagged(figure, "circle").map(ring => shapes.point(ring, "cx", "cy"))

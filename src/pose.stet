@@ -106,14 +106,19 @@ pub fn upright(frame: Frame) -> Pose {
   }
 }
 
-pub fn leaning(frame: Frame) -> Pose {
+// `added` is the squares that a pupil has braced, besides the frame's own.
+pub fn leaning(frame: Frame, added: [Square] = []) -> Pose {
   claim result.keeps_lengths(frame)
   claim every square: Square {
     if frame.cell(square) is some(:braced(_)) { result.is_square(square) }
   }
 
+  claim every square in added {
+    if frame.has(square) { result.is_square(square) }
+  }
+
   // A frame that can lean is really drawn leaning.
-  claim is_rigid(frame, frame.braces())
+  claim is_rigid(frame, frame.braces() + added)
     or any square: Square { frame.has(square) and not result.is_square(square) }
 
   // No square is turned inside out, or pressed too thin to see.
@@ -121,8 +126,9 @@ pub fn leaning(frame: Frame) -> Pose {
     if frame.has(square) { 3 * result.area(square) > pole_length * pole_length }
   }
 
-  groups = Groups.of(frame, frame.braces())
-  proof links.each_brace_holds(frame.braces())
+  braces = frame.braces() + added
+  groups = Groups.of(frame, braces)
+  proof links.each_brace_holds(braces)
   pose = Pose {
     side: chain(groups.of_row.map(group => tilt_of(group).downward())),
     top: chain(groups.of_column.map(group => tilt_of(group).rightward())),

@@ -11,14 +11,13 @@ pub fn Place.name(self) -> Text {
   }
 }
 
-// The places are in the order that they were written.
-pub type Attempt = impossible | brace(List<Place>)
+// A set keeps the places in the order that they were first written.
+pub type Attempt = impossible | brace(Set<Place>)
 
 pub data Pupil { name: Text, attempt: Attempt }
 
 // The squares where the pupil asked for a brace and can have one, in reading order.
 pub fn Attempt.bought(self, frame: Frame) -> List<Square> {
   :brace(places) = self else return []
-  named = Set.of(places)
-  frame.offers().filter(square => named.has(:square(square)))
+  frame.offers().filter(square => places.has(:square(square)))
 }
