@@ -75,3 +75,7 @@ pub fn parse(text: Str) -> List<Pupil> {
 
   class
 }
+
+pub fn find(class: [Pupil], name: Str) -> Pupil? {
+  class.first_where(pupil => name_key(pupil.name) == name_key(name))
+}

@@ -24,6 +24,8 @@ type Command =
   | key(puzzle: cli.FileOrDash, Output)    // draw the leaning frame and the fix, as SVG
   // mark a class's repairs
   | mark(puzzle: cli.FileOrDash, answers: cli.FileOrDash)
+  // draw a page to hand back to one pupil, as SVG
+  | feedback(puzzle: cli.FileOrDash, answers: cli.FileOrDash, name: Text, Output)
 
 data New {
   rows: Side = 6,         // how many squares high
@@ -76,24 +78,35 @@ fn has_contents(path: Path, bytes: [u8]) -> Bool {
   stat.kind is :file and stat.size == bytes.size and io.read(path) == bytes
 }
 
+// A pipe doesn't say which file it's fed from, so this goes by what's in the file.
+fn refuse_to_replace(out: Path?, kind: Str, input: [u8]) {
+  output = out else return
+  is_input = has_contents(output, input) catch e { fail Failure.write_failed("{e}") }
+  if is_input {
+    fail Failure.bad_input("the picture would replace the {kind} file")
+  }
+}
+
 fn draw(puzzle: Path?, out: Path?, page: fn(Frame) -> Text) {
   bytes = read(puzzle)
   frame = parse(bytes)
-
-  // A pipe doesn't say which file it's fed from, so this goes by what's in the file.
-  if out is some(output) {
-    is_puzzle = has_contents(output, bytes) catch e { fail Failure.write_failed("{e}") }
-    if is_puzzle {
-      fail Failure.bad_input("the picture would replace the puzzle file")
-    }
-  }
-
+  refuse_to_replace(out, "puzzle", bytes)
   write(out, page(frame))
 }
 
 fn mark(puzzle: Path?, answers: Path?) {
   [puzzle_bytes, class_bytes] = read_both(puzzle, answers)
   write(none, remarks.report(parse(puzzle_bytes), parse_class(class_bytes)))
+}
+
+fn feedback(puzzle: Path?, answers: Path?, name: Str, out: Path?) {
+  [puzzle_bytes, class_bytes] = read_both(puzzle, answers)
+  frame = parse(puzzle_bytes)
+  pupil = class_text.find(parse_class(class_bytes), name)
+    else fail Failure.bad_input("the answers have no pupil called \"{name}\"")
+  refuse_to_replace(out, "puzzle", puzzle_bytes)
+  refuse_to_replace(out, "answers", class_bytes)
+  write(out, pages.feedback(frame, pupil))
 }
 
 // The file begins with a comment that says how to make it again.
@@ -121,6 +134,8 @@ fn run(command: Command) {
     :sheet(puzzle, output) => draw(puzzle.path(), output.out?.path(), pages.sheet)
     :key(puzzle, output) => draw(puzzle.path(), output.out?.path(), pages.key)
     :mark(puzzle, answers) => mark(puzzle.path(), answers.path())
+    :feedback(puzzle, answers, name, output) =>
+      feedback(puzzle.path(), answers.path(), name, output.out?.path())
   }
 }
 

@@ -1,6 +1,7 @@
 // These tests run the real main on a simulated machine.
 import server/scenarios { CommandResult, read_file, run_command, write_file }
 import ./model
+import ./shapes
 
 const shed = "/ / 4\n/ \\ x\n3 1 2\n"
 
@@ -101,6 +102,39 @@ test "a mistake in the answers gives its line, and marks nobody" with scenarios 
   with_tool(() => {
     write_file("class.txt", "# Year 8\nAl: B3 C3\n\nBo: A3\n{line}\n")
     expect run_command("mark shed.txt class.txt") == refusal("line 5 of the answers: {reason}")
+  })
+}
+
+test "feedback draws the page of the pupil who's named, and of nobody else" with scenarios {
+  class = "Alf: A3 C1\nZo\u{eb}: B3 C3\n"
+  name = each("Zo\u{eb}", "Zoe\u{308}")
+  with_tool(() => {
+    page = run_command("feedback shed.txt - {name}", input: class).stdout
+    expect shapes.texts(page).has("Zo\u{eb}: right, for 3.") and not page.contains("Alf")
+    expect run_command("feedback shed.txt - Al -o al.svg", input: class)
+      == refusal("the answers have no pupil called \"Al\"")
+    expect read_file("al.svg") is none
+    expect run_command("feedback shed.txt - Alf", input: class + "Alf:")
+      == refusal("line 3 of the answers: this name is already on line 1")
+    expect run_command("feedback - - Alf", input: shed)
+      == refusal("the puzzle and the answers can't both come from standard input")
+  })
+}
+
+test "a pupil's page is saved, but never over the puzzle or the answers" with scenarios {
+  class = "Al: A3 C1\n"
+  (files, input) = each(("shed.txt class.txt", ""), ("- class.txt", shed), ("shed.txt -", class))
+  command = "feedback {files} Al"
+  with_tool(() => {
+    write_file("class.txt", class)
+    expect run_command("{command} -o al.svg", input: input) == CommandResult {}
+    expect read_file("al.svg") == run_command(command, input: input).stdout
+    expect run_command("{command} -o class.txt", input: input)
+      == refusal("the picture would replace the answers file")
+    expect run_command("{command} -o shed.txt", input: input)
+      == refusal("the picture would replace the puzzle file")
+    expect read_file("class.txt") == class and read_file("shed.txt") == shed
+    expect run_command("{command} -o lost/al.svg", input: input).exit_code == 3
   })
 }
 
