@@ -103,8 +103,9 @@ test "the fix shows each square as the answer has it" (rows: Rows, columns: Colu
 }
 
 // What each sample of a legend shows, with the words that follow it.
-fn legend(file: Str) -> List<Text> {
-  samples = file.split_text("\n<svg ").filter(part => part.contains(`width="32" height="32"`))
+fn legend(file: Str, size: Int = 32) -> List<Text> {
+  samples =
+    file.split_text("\n<svg ").filter(part => part.contains("width=\"{size}\" height=\"{size}\""))
   samples.map(part => {
     (sample, some(after)) = part.cut_text("</svg>") else panic("a figure isn't closed")
     "{shapes.texts(after)[0]} = {marks(sample).map(mark => copy mark.2).join(", ")}"
@@ -127,11 +128,11 @@ test "a legend's words go with its samples" {
   ]
 
   // Without any color, a price tells a pupil's brace from an old one, and dashes an unwanted one.
-  expect legend(feedback_on(frame, [])) == [
+  expect legend(feedback_on(frame, []), size: 60) == [
     "old brace = braced fill, solid rising brace",
-    "your brace, price = 5, bought fill, solid rising new brace",
-    "wasted, drop or swap = 5, dashed rising unwanted brace",
+    "your brace, with its price = 5, bought fill, solid rising new brace",
     "blocked = blocked fill, sign",
+    "your brace: wasted, or to drop or swap = 5, dashed rising unwanted brace",
   ]
 }
 

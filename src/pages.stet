@@ -13,15 +13,15 @@ import ./svg { Box, Figure, Font, Page, Pen, margin, page_width }
 const text_width = page_width - 2 * margin
 
 // A row of sample squares, each with what it means.
-fn add_legend(edit page: Page, entries: [(Look, Text)]) {
+fn add_legend(edit page: Page, entries: [(Look, Text)], size: Int = 32) {
   var x = margin
   for (look, meaning) in entries {
-    page.add(drawing.sample(look).placed(Box { x, y: page.y, width: 32, height: 32 }))
-    page.add(Font { size: 15 }.write(Point { x: x + 40, y: page.y + 21 }, meaning))
+    page.add(drawing.sample(look).placed(Box { x, y: page.y, width: size, height: size }))
+    page.add(Font { size: 15 }.write(Point { x: x + size + 8, y: page.y + size / 2 + 5 }, meaning))
     x += text_width / entries.size
   }
 
-  page.y += 44
+  page.y += size + 12
 }
 
 // A line for a pupil to write on, which runs to the right margin.
@@ -142,12 +142,15 @@ pub fn feedback(frame: Frame, pupil: Pupil) -> Text {
   figure = drawing.attempted(frame, pupil.attempt.bought(frame), Set.of(verdict.unwanted()))
   page.add(figure.placed(Box { x: margin, y: page.y + 20, width: text_width, height: 640 }))
   page.y += 670
-  add_legend(edit page, [
-    (:given(:braced(:rising)), "old brace"),
-    (:bought(5), "your brace, price"),
-    (:unwanted(5), "wasted, drop or swap"),
-  ])
 
-  add_legend(edit page, [(:given(:blocked), "blocked")])
+  // The samples are large, so that a photocopy keeps their shapes.
+  legend: List<(Look, Text)> = [
+    (:given(:braced(:rising)), "old brace"),
+    (:bought(5), "your brace, with its price"),
+    (:given(:blocked), "blocked"),
+    (:unwanted(5), "your brace: wasted, or to drop or swap"),
+  ]
+
+  for row in legend.chunks(2) { add_legend(edit page, row, size: 60) }
   page.file()
 }
