@@ -138,7 +138,7 @@ pub fn feedback(frame: Frame, pupil: Pupil) -> Text {
   verdict = marking.mark(frame, pupil.attempt)
   var page =
     Page.new("The frame is drawn with your braces added. If it can still lean, it's shown leaning.")
-  page.paragraph(remarks.line(frame, pupil.name, verdict))
+  page.fitted_paragraph(remarks.line(frame, pupil.name, verdict), max_height: 200)
   figure = drawing.attempted(frame, pupil.attempt.bought(frame), Set.of(verdict.unwanted()))
   page.add(figure.placed(Box { x: margin, y: page.y + 20, width: text_width, height: 640 }))
   page.y += 670

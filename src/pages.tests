@@ -122,6 +122,32 @@ test "no joint, dot or name is cut off a figure" (rows: Rows, columns: Columns, 
   }
 }
 
+test "a pupil's page is A4, and the whole line of marking fits above the picture" {
+  name = each("Al", "Al".repeat(200))
+  frame = parse("1\n".repeat(each(1, 40, 50, 60, 500)))
+  file = feedback(frame, Pupil { ..pupil_with([]), name })
+  expect file.contains(`width="210mm" height="297mm"`)
+
+  paragraph = (try file.cut_text("<g ").1).cut_text("</g>").0
+  lines = shapes.labels(paragraph)
+  expect shapes.texts(paragraph).join(" ") == "{name}: {plain_marking.remark(frame, [])}"
+
+  transform = try paragraph.strip_prefix(`transform="translate(50 124) scale(`)
+  scale = try transform.cut_text(") translate(-50 -124)").0.to_float()
+  (_, picture_top) = shapes.point(" " + shapes.figures(file)[0], "x", "y")
+  for line in lines {
+    expect F64(line.y - 124) * scale < F64(picture_top - 124)
+    expect F64(line.words.size * 9) * scale < 740.0
+  }
+
+  if frame.rows <= 40 and name == "Al" { expect scale == 1.0 }
+}
+
+test "a name can't break a pupil's page" {
+  file = feedback(parse("/"), Pupil { ..pupil_with([]), name: "<Al> & \u{1}" })
+  expect shapes.texts(file).has("&lt;Al&gt; &amp; \u{fffd}: right, for 0.")
+}
+
 const caution = "so some groups look alike, and a loose square may look square"
 
 test "the key of a bare frame says that it has run out of colors" {

@@ -98,15 +98,38 @@ pub fn Page.new(subtitle: Str) -> Page {
 
 pub fn Page.add(edit self, take part: Html) { @parts.push(part) }
 
+const body_font = Font { size: 17 }
+const line_height = 24
+
+// The viewer chooses the font, so this allows for a wide one.
+fn width_of(text: Str) -> F64 { F64(text.size * body_font.size) * 0.56 }
+
 // Writes wrapped lines at the left margin, and moves down past them.
 pub fn Page.paragraph(edit self, words: Str, width: Int = page_width - 2 * margin) {
-  font = Font { size: 17 }
-
-  // The viewer chooses the font, so this allows for a wide one.
-  for line in wrapping.at_spaces(words, F64(width), text => F64(text.size * font.size) * 0.56) {
-    @y += 24
-    @parts.push(font.write(Point { x: margin, y: @y }, line))
+  for line in wrapping.at_spaces(words, F64(width), width_of) {
+    @y += line_height
+    @parts.push(body_font.write(Point { x: margin, y: @y }, line))
   }
+}
+
+// Writes a paragraph, and shrinks it if it would be too high, or has a word that's too wide.
+pub fn Page.fitted_paragraph(edit self, words: Str, max_height: Int) {
+  room = page_width - 2 * margin
+  var width = room
+  loop {
+    lines = wrapping.at_spaces(words, F64(width), width_of)
+    is_low_enough = lines.size * line_height * room <= max_height * width
+    if is_low_enough and lines.all(line => width_of(line) <= F64(width)) { break }
+    width += width / 8
+  }
+
+  // The paragraph is written at that width, and scaled about its top left corner.
+  top = @y
+  scale = F64(room) / F64(width)
+  @add("<g transform=\"translate({margin} {top}) scale({scale}) translate({-margin} {-top})\">\n")
+  @paragraph(words, width)
+  @add("</g>\n")
+  @y = top + ((@y - top) * room).ceil_div(width)
 }
 
 pub fn Page.file(self) -> Text {
