@@ -1,6 +1,6 @@
 // Decides what a pupil's answer is worth, and how it could be better.
 import ./change { Change }
-import ./frame { Frame, Square }
+import ./frame { Frame, Square, in_reading_order }
 import ./links
 import ./pupil { Attempt, Place }
 import ./repair { Repair }
@@ -46,12 +46,16 @@ fn faults(frame: Frame, places: [Place]) -> List<(Place, Fault)> {
 
 // The squares that are already held when their turn comes, cheapest first.
 fn wasted(frame: Frame, braces: [Square], bought: [Square]) -> List<Square> {
+  proved require in_reading_order(bought)
+
   in_turn = repair.cheapest_first(frame, bought)
   useful = Set.of(links.needed(braces, in_turn))
   in_turn.filter(square => not useful.has(square))
 }
 
 fn mark_purchases(frame: Frame, braces: [Square], bought: [Square]) -> Verdict {
+  proved require in_reading_order(bought) and every square in bought { frame.is_for_sale(square) }
+
   spent = repair.cost_of(frame, bought)
   var joined = links.Links.of(braces + bought)
   if not joined.stiffens(frame) {

@@ -16,6 +16,13 @@ pub spec fn total_price(frame: Frame, squares: [Square]) -> Int {
   squares.sum(square => frame.price(square))
 }
 
+// This is a repair, and no repair costs less.
+pub spec fn is_cheapest(frame: Frame, braces: [Square], added: [Square]) -> Bool {
+  is_repair(frame, braces, added) and every rival: List<Square> {
+    if is_repair(frame, braces, rival) { total_price(frame, added) <= total_price(frame, rival) }
+  }
+}
+
 // It's cheaper, or else it has the same price and is earlier in reading order.
 pub spec fn is_preferred(frame: Frame, square: Square, other: Square) -> Bool {
   frame.price(square) < frame.price(other)
