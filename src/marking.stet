@@ -1,9 +1,9 @@
 // Decides what a pupil's answer is worth, and how it could be better.
 import ./change { Change }
 import ./frame { Frame, Square, in_reading_order }
-import ./links
+import ./links { Links, holds, is_rigid }
 import ./pupil { Attempt, Place }
-import ./repair { Repair }
+import ./repair { Repair, in_order_of_preference, is_cheapest, is_repair, total_price }
 
 pub table Fault | words: Str {
   blocked       | "is blocked"
@@ -44,22 +44,90 @@ fn faults(frame: Frame, places: [Place]) -> List<(Place, Fault)> {
   places.filter_map(place => (copy place, try fault(frame, place)))
 }
 
-// The squares that are already held when their turn comes, cheapest first.
+// The braces that are up when this square's turn comes, if the bought ones go up cheapest first.
+spec fn up_before(frame: Frame, braces: [Square], bought: [Square], square: Square) -> [Square] {
+  braces + bought.filter(other => repair.is_preferred(frame, other, square))
+}
+
+spec fn is_the_waste(frame: Frame, braces: [Square], bought: [Square], waste: [Square]) -> Bool {
+  in_order_of_preference(frame, waste) and every square: Square {
+    waste.has(square)
+      == (bought.has(square) and holds(up_before(frame, braces, bought, square), square))
+  }
+}
+
 fn wasted(frame: Frame, braces: [Square], bought: [Square]) -> List<Square> {
   proved require in_reading_order(bought)
+  claim is_the_waste(frame, braces, bought, result)
 
   in_turn = repair.cheapest_first(frame, bought)
-  useful = Set.of(links.needed(braces, in_turn))
-  in_turn.filter(square => not useful.has(square))
+  var joined = Links.of(braces), waste = List<Square>()
+  for at, square in in_turn {
+    invariant joined.braces == braces + in_turn[..at]
+    invariant every other: Square {
+      waste.has(other)
+        == (in_turn[..at].has(other) and holds(up_before(frame, braces, bought, other), other))
+    }
+
+    invariant in_order_of_preference(frame, waste)
+
+    proof links.more_hold_as_much(joined.braces, up_before(frame, braces, bought, square))
+    proof links.more_hold_as_much(up_before(frame, braces, bought, square), joined.braces)
+    if joined.is_held(square) { waste.push(square) }
+    joined.add(square)
+  }
+
+  waste
+}
+
+spec fn can_be_repaired(frame: Frame, braces: [Square]) -> Bool {
+  any added: List<Square> { is_repair(frame, braces, added) }
+}
+
+// All that the verdict says about these squares is true, and its advice works.
+spec fn is_true_of(frame: Frame, braces: [Square], bought: [Square], verdict: Verdict) -> Bool {
+  total = total_price(frame, bought)
+  match verdict {
+    :leans(spent, waste, finish) => spent == total
+      and not is_rigid(frame, braces + bought)
+      and is_the_waste(frame, braces, bought, waste)
+      and match finish {
+        some(fix) => is_cheapest(frame, braces + bought, fix.squares)
+          and repair.is_greedy(frame, braces + bought, fix.squares)
+          and every square in fix.squares { not bought.has(square) }
+        none => not can_be_repaired(frame, braces)
+      }
+    :too_dear(spent, excess, advice) => spent == total
+      and is_rigid(frame, braces + bought)
+      and change.is_best(frame, braces, bought, advice)
+      and any key: List<Square> {
+        is_cheapest(frame, braces, key) and excess == total - total_price(frame, key)
+      }
+    :right(spent) => spent == total and is_cheapest(frame, braces, bought)
+    :rightly_gave_up | :wrongly_gave_up | :not_allowed(_) => false
+  }
 }
 
 fn mark_purchases(frame: Frame, braces: [Square], bought: [Square]) -> Verdict {
   proved require in_reading_order(bought) and every square in bought { frame.is_for_sale(square) }
+  claim is_true_of(frame, braces, bought, result)
 
   spent = repair.cost_of(frame, bought)
-  var joined = links.Links.of(braces + bought)
+  var joined = Links.of(braces + bought)
   if not joined.stiffens(frame) {
-    return :leans(spent, wasted(frame, braces, bought), repair.cheapest(frame, braces + bought))
+    // Any repair of the puzzle would finish the pupil's too.
+    prove every added: List<Square> {
+      if is_repair(frame, braces, added) { is_repair(frame, braces + bought, added) }
+    } by {
+      links.more_hold_as_much(braces + bought + added, braces + added)
+    }
+
+    finish = repair.cheapest(frame, braces + bought)
+    proof if finish is some(fix) {
+      repair.greedy_adds_only_new(frame, braces + bought, fix.squares)
+    }
+
+    return :leans(spent, wasted(frame, braces, bought), finish)
   }
 
   // A repair that no single change improves is as cheap as any.
@@ -69,6 +137,24 @@ fn mark_purchases(frame: Frame, braces: [Square], bought: [Square]) -> Verdict {
 }
 
 pub fn mark(frame: Frame, attempt: Attempt) -> Verdict {
+  spec given = frame.braces()
+  spec bought = attempt.bought(frame)
+  claim result.is_right() == match attempt {
+    :impossible => not can_be_repaired(frame, given)
+    :brace(_) => attempt.is_all_priced(frame) and is_cheapest(frame, given, bought)
+  }
+
+  claim (result is :rightly_gave_up | :wrongly_gave_up) == (attempt is :impossible)
+  claim (result is :not_allowed(_)) == (attempt is :brace(_) and not attempt.is_all_priced(frame))
+  claim if attempt.is_all_priced(frame) { is_true_of(frame, given, bought, result) }
+
+  // Nobody is told to buy a square that they already have, or promised more than they overspent.
+  claim if result is :leans(_, _, some(fix)) {
+    every square in fix.squares { not bought.has(square) }
+  }
+
+  claim if result is :too_dear(_, excess, advice) { 0 < advice.saving <= excess }
+
   braces = frame.braces()
   :brace(places) = attempt else {
     return if repair.cheapest(frame, braces) is none { :rightly_gave_up } else { :wrongly_gave_up }

@@ -16,6 +16,11 @@ pub type Attempt = impossible | brace(Set<Place>)
 
 pub data Pupil { name: Text, attempt: Attempt }
 
+pub spec fn Attempt.is_all_priced(self, frame: Frame) -> Bool {
+  self is :brace(places)
+    and every place in places { place is :square(square) and frame.is_for_sale(square) }
+}
+
 // The squares where the pupil asked for a brace and can have one, in reading order.
 pub fn Attempt.bought(self, frame: Frame) -> List<Square> {
   claim in_reading_order(result)

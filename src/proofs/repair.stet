@@ -34,3 +34,10 @@ proof fn greedy_is_in_order(frame: Frame, braces: [Square], chosen: [Square]) {
     links.more_hold_as_much(braces + chosen[..j], braces + chosen[..i + 1])
   }
 }
+
+pub proof fn greedy_adds_only_new(frame: Frame, braces: [Square], chosen: [Square]) {
+  require is_greedy(frame, braces, chosen)
+  claim every k in 0..chosen.size { not braces.has(chosen[k]) } by {
+    links.each_brace_holds(braces + chosen[..k])
+  }
+}
