@@ -19,6 +19,27 @@ pub fn Groups.hold(self, square: Square) -> Bool {
   @of_row[square.row] == @of_column[square.column]
 }
 
+// Every row is then in the anchor's group, and every column is in the first row's.
+pub proof fn rigid_is_one_group(frame: Frame, groups: Groups) {
+  require groups.fit(frame),
+    every square: Square {
+      if frame.has(square) { groups.hold(square) }
+    }
+
+  claim every row in 0..frame.rows { groups.of_row[row] == 0 }
+  claim every column in 0..frame.columns { groups.of_column[column] == 0 }
+
+  prove every row in 0..frame.rows { groups.of_row[row] == 0 } by {
+    square = Square { row, column: groups.anchor }
+    prove frame.has(square) and groups.hold(square)
+  }
+
+  prove every column in 0..frame.columns { groups.of_column[column] == 0 } by {
+    square = Square { row: 0, column }
+    prove frame.has(square) and groups.hold(square)
+  }
+}
+
 // Gives each root a number, in the order that they're first seen.
 type Numbering { of_root: Map<Size, Size> = Map() }
   claim every root, number in @of_root {

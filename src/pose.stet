@@ -4,7 +4,7 @@
 // pose is just a tilt for each row and column, and a square stays square if its two tilts are
 // equal.
 import ./frame { Frame, Square }
-import ./groups { Groups }
+import ./groups { Groups, rigid_is_one_group }
 import ./links { is_rigid }
 
 // This is the long side of many right triangles whose other sides are whole numbers too. So joints
@@ -86,6 +86,16 @@ pub spec fn Pose.area(self, square: Square) -> Int {
     - (@y(right) - @y(corner)) * (@x(below) - @x(corner))
 }
 
+// Every joint is where it would be on squared paper.
+pub spec fn Pose.is_upright(self) -> Bool {
+  (every row in 1..@side.size {
+    @side[row].x == @side[row - 1].x and @side[row].y == @side[row - 1].y + pole_length
+  })
+    and every column in 1..@top.size {
+      @top[column].y == @top[column - 1].y and @top[column].x == @top[column - 1].x + pole_length
+    }
+}
+
 // The joints of poles that are laid end to end.
 fn chain(poles: [Point]) -> List<Point> {
   claim result.size == poles.size + 1
@@ -121,6 +131,9 @@ pub fn leaning(frame: Frame, added: [Square] = []) -> Pose {
   claim is_rigid(frame, frame.braces() + added)
     or any square: Square { frame.has(square) and not result.is_square(square) }
 
+  // A rigid frame isn't even tilted as a whole.
+  claim if is_rigid(frame, frame.braces() + added) { result.is_upright() }
+
   // No square is turned inside out, or pressed too thin to see.
   claim every square: Square {
     if frame.has(square) { 3 * result.area(square) > pole_length * pole_length }
@@ -129,6 +142,7 @@ pub fn leaning(frame: Frame, added: [Square] = []) -> Pose {
   braces = frame.braces() + added
   groups = Groups.of(frame, braces)
   proof links.each_brace_holds(braces)
+  proof if is_rigid(frame, braces) { rigid_is_one_group(frame, groups) }
   pose = Pose {
     side: chain(groups.of_row.map(group => tilt_of(group).downward())),
     top: chain(groups.of_column.map(group => tilt_of(group).rightward())),
