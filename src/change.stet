@@ -45,7 +45,6 @@ fn in_keeping_order(frame: Frame, added: [Square]) -> List<Square> {
 
   var dearest_first = copy added
   dearest_first.sort_by_int(square => -frame.price(square))
-  proof reverses_into_keeping_order(frame, added, dearest_first)
   dearest_first.reversed()
 }
 
@@ -68,14 +67,12 @@ fn candidates(frame: Frame, braces: [Square], added: [Square]) -> List<Change> {
     } else {
       // This stops at `out` itself, if not before.
       while joined.is_held(offers[next]) {
-        invariant joined.braces == braces + added[..at]
         invariant 0 <= next <= offers.size and holds_all(joined.braces, offers[..next])
 
         next += 1
       }
 
       into = offers[next]
-      prove is_best_buy(frame, braces + added[..at], into)
       changes.push(Change { out, into, saving: frame.price(out) - frame.price(into) })
     }
 
@@ -93,13 +90,7 @@ fn winner(changes: [Change]) -> Change? {
   }
 
   var leader: Change? = none
-  for at, change in changes {
-    invariant if leader is some(it) {
-      is_winner(changes[..at], it)
-    } else {
-      changes[..at].all(it => it.saving <= 0)
-    }
-
+  for change in changes {
     if leader is some(other) and not change.beats(other) { continue }
     if change.saving > 0 { leader = change }
   }

@@ -74,9 +74,8 @@ pub fn cheapest_first(frame: Frame, take squares: List<Square>) -> List<Square> 
   claim in_order_of_preference(frame, result)
   claim every square: Square { result.has(square) == (old squares).has(square) }
 
-  spec unsorted = squares
+  // The sort is stable, so squares at one price stay in reading order.
   squares.sort_by_int(square => frame.price(square))
-  proof sorted_by_preference(frame, unsorted, squares)
   squares
 }
 

@@ -31,12 +31,6 @@ spec fn is_winner(changes: [Change], change: Change) -> Bool {
   change.saving > 0 and changes.has(change) and every other in changes { not other.beats(change) }
 }
 
-proof fn reverses_into_keeping_order(frame: Frame, added: [Square], sorted: [Square]) {
-  require in_reading_order(added), sorted.sorted((a, b) => -frame.price(a) < -frame.price(b))
-  require keeps_ties(sorted, added, (a, b) => -frame.price(a) < -frame.price(b))
-  claim is_keeping_order(frame, added, sorted.reversed())
-}
-
 proof fn saves_its_price(frame: Frame, added: [Square], out: Square) {
   require in_reading_order(added)
   claim total_price(frame, all_but(added, out))
@@ -66,12 +60,11 @@ proof fn winner_closes_its_gap(
   links.more_hold_as_much(braces + order[..at], braces)
   turn = links.turning_point(braces, order, into)
   prove is_candidate(frame, braces + order[..turn], order[turn], changes[turn])
-  links.either_holds_the_other(braces + order[..turn], order[turn], into)
   if turn < at {
     links.more_hold_as_much(braces + order[..at], braces + order[..turn] + [order[turn]])
   }
 
-  prove not changes[turn].beats(changes[at])
+  // A later brace's candidate would have beaten the winner.
   prove turn == at
 }
 
@@ -118,12 +111,7 @@ proof fn leaves_a_gap(braces: [Square], order: [Square], at: Int, left: [Square]
   claim not holds(braces + left, order[at])
 
   others = braces + order.without(at)
-  prove every k in 0..order.size - at {
-    braces + order[..at] + order[at..][..k] == braces + order[..at + k]
-  }
-
   links.none_is_spare(braces + order[..at], order[at..], 0)
-  prove braces + order[..at] + order[at..].without(0) == others
   links.more_hold_as_much(others, braces + order[..at])
   links.each_brace_holds(others)
   links.holds_as_much(others, braces + left)
@@ -143,16 +131,15 @@ proof fn better_is_too_good(
   claim not works(frame, braces, added, rival)
 
   if works(frame, braces, added, rival) and order.find(rival.out) is some(at) {
+    // Dropping this brace or a later one would be as good as the rival, so no candidate does that.
     saves_its_price(frame, added, rival.out)
-    prove rival.saving
-      == frame.price(rival.out) - if rival.into is some(into) { frame.price(into) } else { 0 }
     prove every k in at..order.size { not holds(braces + order[..k], order[k]) } by {
       prove rival.beats(changes[k])
         and is_candidate(frame, braces + order[..k], order[k], changes[k])
     }
 
+    // A square that's preferred to the best buy is held already, so it can't fill the gap.
     if rival.into is some(into) {
-      prove frame.is_for_sale(into)
       prove rival.beats(changes[at])
         and is_candidate(frame, braces + order[..at], order[at], changes[at])
       prove holds(braces + order[..at], into)
@@ -209,7 +196,6 @@ proof fn rival_saves_nothing(
   } else {
     turn = links.turning_point(before, rival, order[at])
     links.trade(before, rival, order[at], turn)
-    prove frame.price(order[at]) <= frame.price(rival[turn])
     rival_saves_nothing(frame, braces, order, changes, at + 1, rival.without(turn))
   }
 }

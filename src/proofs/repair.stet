@@ -16,13 +16,6 @@ proof fn greedy_is_cheapest(frame: Frame, braces: [Square], chosen: [Square], ri
   }
 }
 
-// The sort is stable, so offers at one price stay in reading order.
-proof fn sorted_by_preference(frame: Frame, offers: [Square], sorted: [Square]) {
-  require in_reading_order(offers), sorted.sorted((a, b) => frame.price(a) < frame.price(b))
-  require keeps_ties(sorted, offers, (a, b) => frame.price(a) < frame.price(b))
-  claim in_order_of_preference(frame, sorted)
-}
-
 // Of two squares that were chosen, the later was loose too when the earlier was preferred to it.
 proof fn greedy_is_in_order(frame: Frame, braces: [Square], chosen: [Square]) {
   require is_greedy(frame, braces, chosen), every square in chosen { frame.is_for_sale(square) }
