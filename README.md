@@ -11,6 +11,8 @@ Build it with `stet release -o out/scaffold`. Then:
     out/scaffold sheet puzzle.txt -o sheet.svg    # the pupils' A4 worksheet
     out/scaffold key puzzle.txt -o key.svg        # the key: how it leans, the fix and the links
     out/scaffold solve puzzle.txt                 # the answer in words
+    out/scaffold mark puzzle.txt class.txt        # a line of marking for each pupil, and a tally
+    out/scaffold feedback puzzle.txt class.txt Al -o al.svg   # an A4 page to hand back to Al
 
 `new` also takes `--rows`, `--columns`, `--missing` (how many braces the repair adds, so 0 makes a
 rigid frame), `--spare` and `--blocked`, which `out/scaffold new --help` explains. Without `-o`, a
@@ -25,8 +27,26 @@ standard input. Columns are lettered from the left, and rows are numbered from t
     The cheapest repair costs 3: brace B3 for 1 and C3 for 2.
     The redundant braces are A1, B1, A2 and B2. Any one of them can go, but only one.
 
-The exit code is 2 for a bad option or puzzle, 3 if the output can't be written, 102 if memory runs
-out, and 141 if the pipe that it prints to is closed.
+A class's answers have a line for each pupil: a name, a colon, and squares in either case, separated by
+spaces or commas. No squares means "add nothing", and `impossible` means "it can't be repaired".
+Comments are as in puzzles, and either file may be `-`, but not both. With that puzzle in shed.txt:
+
+    $ printf '%s\n' 'Zoë Li: b3, C3' 'Al: A3 C1' 'Bo: C2' 'Cy: A3 B3' 'Di: impossible' > class.txt
+    $ out/scaffold mark shed.txt class.txt
+    Zoë Li: right, for 3.
+    Al: rigid for 7, which is 4 too much. Swap C1 for C3 to save 2.
+    Bo: not allowed: C2 is blocked.
+    Cy: still leans after spending 4. Wasted: A3. To finish, brace C3 for 2.
+    Di: wrong, it can be repaired.
+    1 of 5 right.
+
+A pupil's page has that pupil's line, and the frame with their braces, leaning if it still can. So that
+it can be photocopied, an old brace is thin, the pupil's are thick and have a price tag, and one
+that's wasted or should be dropped or swapped is dotted.
+
+A wrong answer isn't an error. The exit code is 2 for a bad option, puzzle or line of answers, or an
+unknown name, 3 if the output can't be written, 102 if memory runs out, and 141 if the pipe that it
+prints to is closed.
 
 ## What's proved
 These hold for the answer to every frame, once it has been read:
@@ -40,8 +60,19 @@ These hold for the answer to every frame, once it has been read:
   with it. The braces that are said to be able to go at once can do so without loosening anything,
   and no larger set could. Both lists are in reading order, with no brace twice.
 - Where the leaning joints are worked out, every pole keeps its exact length and every braced square
-  stays square. If the frame can lean, at least one square is out of shape. None is turned inside
-  out, and each keeps more than a third of its area.
+  stays square, a pupil's too. If the frame can lean, at least one square is out of shape, and otherwise
+  it's upright. No square is turned inside out, and each keeps more than a third of its area.
+
+These hold for the verdict on every pupil's answer, once it has been read:
+- A repair is right exactly when it uses only priced squares, makes the frame rigid, and no repair costs
+  less. `impossible` is right exactly when there's no repair.
+- An answer isn't allowed exactly when it names a square that has no price.
+- What was spent and how much too much it was are correct, with a repeated square counted once.
+- The wasted squares are just those that are held when their turn comes, and are listed in that order.
+- A finish makes the frame rigid with priced squares that the pupil doesn't have, and no other finish
+  costs less. Its ties and order are as above, and there's none only if the puzzle has no repair.
+- Every repair that's too dear gets a drop or a swap that keeps it rigid and saves what it says, which is
+  at least 1. No other saves more. A tie goes to a drop, then to the earliest square out, then in.
 
 And for every size, seed and choice of options, before the puzzle is written out:
 - A new puzzle can be solved, and has just one cheapest repair, which adds `--missing` braces.
@@ -53,12 +84,15 @@ libraries, such as its sorting and union-find.
 ## What's only tested
 - That linked rows and columns really mean a stiff frame. A model of bars and joints that knows
   nothing of links checks the answers on frames of up to 4 by 4, and the ways to move at 6 by 7.
-- The words of an answer, which are compared with a plain solver's on frames of up to 12 by 30.
+- The words of an answer or of the marking, which are compared with a plain solver's and marker's on
+  frames of up to 12 by 30. That includes the tally, and which squares aren't allowed and why.
 - The pictures, which are read back out of the SVG on frames of up to 12 by 30: every pole, brace,
-  slant, dash, price, name and link, and each group's color. No test renders them.
+  slant, dash, price, name and link, and each group's color. That includes which of a pupil's braces
+  are drawn, and which are dotted. No test renders them.
 - That a new puzzle follows `--spare` and `--blocked`, and has prices of 1 to 9.
 - That a seed keeps making the same puzzle. Four whole files are pinned, and a checksum of 300 more.
-- Reading the options, reading and writing puzzle files, and never saving a picture over its puzzle.
-- That the key says so when it has more groups than colors.
+- Reading the options and a class's answers, reading and writing puzzle files, and never saving a
+  picture over its puzzle or the answers.
+- That the key says so when it has more groups than colors, and that a pupil's page stays A4.
 - That large frames finish within a minute: up to 1000 by 1000 or 1 by 600,000 for `new` and `solve`,
-  and 150 by 200 or 1 by 5,000 for pictures.
+  1000 by 1000 or 2 by 300,000 for marking three pupils, and 150 by 200 or 1 by 5,000 for pictures.
