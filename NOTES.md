@@ -1,8 +1,9 @@
 # Notes
 
 ## Open questions about the spec
-- **Are `Al` and `al` one pupil?** Here they're two, since the ticket only says that a name is trimmed.
-  So `feedback` needs a name's capitals as the answers have them.
+- **May `--max-price N` take a price below N?** Just cutting prices to N would often leave several cheapest
+  repairs, against rule 7. So a square of the repair that cost N or more becomes N - 1 if another square
+  could stand in for it. With `--seed 7 --max-price 5`, E6 goes from 6 to 4. The repair keeps its squares.
 
 ## Rules that must always hold
 1. A frame is called rigid exactly when its braces link all its rows and columns.
@@ -20,6 +21,9 @@
     that keeps it rigid and saves what it says.
 11. In a pupil's picture every pole keeps its length, and every braced square, the pupil's too, stays
     square.
+12. In a puzzle made with `--max-price N`, every price is from 1 to N.
+13. That option changes nothing in the frame but prices. Every brace, its slant and every blocked square
+    are as they'd be without it.
 
 ## Other rules
 - A brace is redundant if it can go alone. So all four braces of a loop are, although only one can go.
@@ -33,7 +37,8 @@
   in front of a gray outline of the upright frame. The other groups share seven tilts and seven
   colors, so with more than eight groups some look alike, and a loose square may be drawn square.
   The key then says so.
-- A new puzzle's first line is a comment with the command that makes it again. Its prices are 1 to 9.
+- A new puzzle's first line is a comment with the command that makes it again. Its prices are 1 to 9,
+  or to `--max-price`. If that's given, even as 9, the comment has it just before `--seed`.
 - `--spare` gives fewer braces than it asks for if the groups have no squares left for them.
 - `--blocked` always leaves one square open besides the repair's, if there is one, even at 100.
 - Without `--missing`, a frame that needs fewer than three braces is made with none.
@@ -46,6 +51,7 @@
   `b03` is B3. One in row 0, or too far out for any frame, is just outside the frame.
 - A name ends at the first colon. An accent counts the same whether it's typed as one character or two.
   A byte that isn't UTF-8 is shown as U+FFFD, and on a page so is a character that SVG forbids.
+- `Al` and `al` are two pupils, and `feedback` needs a name's capitals as the answers have them.
 - Answers with no pupils aren't an error: the tally is `0 of 0 right.`
 - A pupil's squares are taken cheapest first, with ties in reading order, and one is wasted if it's
   held by then. A finish keeps them all, and has the ties and the order of `solve`.
