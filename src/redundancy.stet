@@ -102,3 +102,9 @@ pub fn find(frame: Frame) -> Redundancy {
   proof if redundant.first() is some(brace) { one_can_go(braces, brace, removable.size) }
   Redundancy { redundant, removable }
 }
+
+// The braces that aren't redundant, if the frame had just these.
+pub fn essential(frame: Frame, braces: [Square]) -> Set<Square> {
+  layers = Layers.of(braces)
+  layers.in_skeleton.difference(layers.in_loops(frame))
+}

@@ -33,3 +33,15 @@ test "a brace is redundant when no joint is freed by its loss" (
   expect left.size == model.ways_to_move(frame, []) - ways
   expect left.size + found.removable.size == braces.size
 }
+
+test "a brace is essential when its loss frees a joint, in whatever order the braces come" (
+  rows: SmallSide,
+  columns: SmallSide,
+  seed: Int,
+) {
+  frame = model.small_frame(rows, columns, seed)
+  braces = frame.offers() + model.braced_squares(frame)
+  ways = model.ways_to_move(frame, braces)
+  needed = braces.filter(brace => model.ways_to_move(frame, braces.filter(b => b != brace)) > ways)
+  expect essential(frame, braces) == Set.of(needed)
+}
