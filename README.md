@@ -18,6 +18,15 @@ Build it with `stet release -o out/scaffold`. Then:
 rigid frame), `--spare` and `--blocked`, which `out/scaffold new --help` explains. Without `-o`, a
 command prints what it makes.
 
+Prices run from 1 to 9. For pupils who pay with counters, `--max-price N`, with N from 2 to 9, brings
+them down to N or less. The same seed and other options give the same frame, and its cheapest repair has
+the same squares, so an older class and a younger one can share a puzzle:
+
+    out/scaffold new --seed 7 --max-price 5 -o younger.txt
+
+A price below N stays, and the others become N. But a square of the cheapest repair becomes N - 1 where N
+would let another square tie with it, so that there's still just one right answer.
+
 You can write a puzzle yourself, with a line for each row and a word for each square: `/` or `\` for
 a brace, `x` for a blocked square, or a whole-number price. `#` starts a comment, and the file `-` is
 standard input. Columns are lettered from the left, and rows are numbered from the top.

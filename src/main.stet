@@ -7,6 +7,7 @@ import ./class_text
 import ./frame { Frame, Side }
 import ./maker { Percent, Recipe }
 import ./pages
+import ./price_cap { MaxPrice }
 import ./pupil { Pupil }
 import ./puzzle_text
 import ./remarks
@@ -33,6 +34,7 @@ data New {
   missing: Size?,         // braces that the repair adds: 3 by default, 0 for a rigid frame
   spare: Size = 1,        // braces that do no extra work, as far as they fit
   blocked: Percent = 20,  // roughly what percentage of the open squares to block
+  max_price: MaxPrice?,   // lower the prices to N or less, keeping the same frame and repair
   seed: Int?,             // the same seed and options give the same puzzle (default: a random one)
   out: cli.File?,         // save to this file instead of printing
 }
@@ -121,10 +123,15 @@ fn new_puzzle(options: New) -> Text {
   }
 
   seed = options.seed else Random.below(1_000_000)
-  frame = maker.make(Recipe { rows, columns, missing, spare, blocked }, seed)
+  recipe = Recipe { rows, columns, missing, spare, blocked }
+  (frame, prices) = match options.max_price {
+    some(limit) => (maker.make_capped(recipe, seed, limit), " --max-price {limit}")
+    none => (maker.make(recipe, seed), "")
+  }
+
   size = "--rows {rows} --columns {columns}"
   braces = "--missing {missing} --spare {spare} --blocked {blocked}"
-  "# scaffold new {size} {braces} --seed {seed}\n{puzzle_text.format(frame)}"
+  "# scaffold new {size} {braces}{prices} --seed {seed}\n{puzzle_text.format(frame)}"
 }
 
 fn run(command: Command) {

@@ -91,6 +91,18 @@ test "mark reads either file from standard input, but not both" with scenarios {
   })
 }
 
+test "names that differ in their capitals are different pupils" with scenarios {
+  class = "Al: B3 C3\nal: B3 C1\n"
+  remark = "al: rigid for 5, which is 2 too much. Swap C1 for C3 to save 2."
+  with_tool(() => {
+    expect run_command("mark shed.txt -", input: class)
+      == CommandResult { stdout: "Al: right, for 3.\n{remark}\n1 of 2 right.\n" }
+    expect shapes.texts(run_command("feedback shed.txt - al", input: class).stdout).has(remark)
+    expect run_command("feedback shed.txt - AL", input: class)
+      == refusal("the answers have no pupil called \"AL\"")
+  })
+}
+
 test "a mistake in the answers gives its line, and marks nobody" with scenarios {
   (line, reason) = each(
     ("Al: C1 B3", "this name is already on line 2"),
@@ -203,7 +215,17 @@ test "300 more seeds still make the puzzles that they always have" {
     rows = Side(1 + seed % 9)
     columns = Side(1 + seed % 11)
     missing = seed % 13 % (rows + columns)
-    options = New { rows, columns, missing, spare: seed % 4, blocked: seed % 101, seed, out: none }
+    options = New {
+      rows,
+      columns,
+      missing,
+      spare: seed % 4,
+      blocked: seed % 101,
+      max_price: none,
+      seed,
+      out: none,
+    }
+
     for byte in new_puzzle(options).bytes { checksum = (checksum * 257 + byte) % 1_000_000_007 }
   }
 
@@ -219,5 +241,101 @@ test "new refuses a puzzle that can't exist" with scenarios {
     }
 
     expect run_command("new --rows 1 --columns 1").exit_code == 0
+  })
+}
+
+// Some options of `new`, and the files that they make. These mustn't change either.
+const capped_puzzles: List<(Text, Text)> = [
+  (
+    "--rows 4 --columns 4 --missing 2 --seed 4 --max-price 5",
+    """
+      # scaffold new --rows 4 --columns 4 --missing 2 --spare 1 --blocked 20 --max-price 5 --seed 4
+      5 \\ 2 /
+      / 5 5 5
+      4 x / 4
+      5 \\ x \\
+
+      """,
+  ),
+  (
+    "--seed 7 --max-price 7",
+    """
+      # scaffold new --rows 6 --columns 7 --missing 3 --spare 1 --blocked 20 --max-price 7 --seed 7
+      / / x 5 7 x x
+      5 5 7 2 x 7 \\
+      7 7 5 7 x / 7
+      7 x \\ 7 \\ 3 7
+      4 2 x \\ 7 7 \\
+      \\ \\ 7 5 6 7 3
+
+      """,
+  ),
+  (
+    "--seed 7 --max-price 9",
+    """
+      # scaffold new --rows 6 --columns 7 --missing 3 --spare 1 --blocked 20 --max-price 9 --seed 7
+      / / x 5 8 x x
+      5 5 8 2 x 8 \\
+      7 9 5 8 x / 8
+      8 x \\ 7 \\ 3 7
+      4 2 x \\ 9 9 \\
+      \\ \\ 9 5 6 8 3
+
+      """,
+  ),
+  (
+    "--rows 3 --columns 4 --missing 0 --seed 2 --max-price 2",
+    """
+      # scaffold new --rows 3 --columns 4 --missing 0 --spare 1 --blocked 20 --max-price 2 --seed 2
+      \\ / / \\
+      / x 2 2
+      2 \\ / x
+
+      """,
+  ),
+  (
+    "--rows 1 --columns 5 --missing 4 --seed 3 --max-price 3",
+    """
+      # scaffold new --rows 1 --columns 5 --missing 4 --spare 1 --blocked 20 --max-price 3 --seed 3
+      2 3 3 \\ 3
+
+      """,
+  ),
+  // E6 goes from 6 to 4, since at 5 it would tie with the squares that could stand in for it.
+  (
+    "--seed 7 --max-price 5",
+    """
+      # scaffold new --rows 6 --columns 7 --missing 3 --spare 1 --blocked 20 --max-price 5 --seed 7
+      / / x 5 5 x x
+      5 5 5 2 x 5 \\
+      5 5 5 5 x / 5
+      5 x \\ 5 \\ 3 5
+      4 2 x \\ 5 5 \\
+      \\ \\ 5 5 4 5 3
+
+      """,
+  ),
+]
+
+test "--max-price lowers the prices, and the first line makes the puzzle again" with scenarios {
+  with_tool(() => {
+    for (options, saved) in capped_puzzles {
+      expect run_command("new {options}") == CommandResult { stdout: saved }
+      command = saved.lines()[0].trim_prefix("# scaffold ")
+      expect run_command(command) == CommandResult { stdout: saved }
+    }
+
+    expect run_command("new --help").stdout.contains("--max-price N")
+  })
+}
+
+test "--max-price has to be a whole number from 2 to 9" with scenarios {
+  value = each("1", "10", "0", "-3", "2.5", "five", "99999999999999999999", "")
+  with_tool(() => {
+    for out in ["", "-o made.txt "] {
+      refused = run_command("new --seed 7 {out}--max-price {value}")
+      expect refused.exit_code == 2 and refused.stdout == ""
+      expect refused.stderr.contains("--max-price") and read_file("made.txt") is none
+    }
   })
 }

@@ -4,6 +4,7 @@ part proofs/maker
 import random { Rng }
 import ./frame { Cell, Frame, Price, Side, Square }
 import ./links { Links, holds, is_lean, is_rigid }
+import ./price_cap { MaxPrice }
 import ./repair { cheaper_than, undercuts_the_rest }
 
 pub type Percent = Int where 0 <= it <= 100
@@ -115,6 +116,11 @@ pub fn make(recipe: Recipe, seed: Int) -> Frame {
   price_rivals(edit frame, edit joined, open, edit rng, planned)
   proof plan_is_the_answer(frame, given, planned)
   frame
+}
+
+// The same puzzle as `make` gives, with its prices brought down to fit.
+pub fn make_capped(recipe: Recipe, seed: Int, max_price: MaxPrice) -> Frame {
+  price_cap.apply(make(recipe, seed), max_price)
 }
 
 // The planned prices differ as far as they can, so that some of the squares that lose to a cheap

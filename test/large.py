@@ -1,6 +1,7 @@
 #!/usr/bin/env python3
 # Runs large frames through each command, and measures the key with a real XML parser.
 import os
+import re
 import subprocess
 import xml.etree.ElementTree as tree
 
@@ -52,3 +53,17 @@ for rows, columns in [(1, 600_000), (600_000, 1), (2, 300_000), (300_000, 2), (7
         most = min(spare, rows * columns - bare)
         assert answer.count(" for ") == missing
         assert (f"At most {most} can go" if most else "No brace is redundant") in answer
+
+
+def repair_squares(options):
+    scaffold(f"new {options} --seed 1 -o puzzle.txt")
+    return set(re.findall(r"(\w+) for ", scaffold("solve puzzle.txt")))
+
+
+# Lower prices leave the repair's squares as they were, and take little time whatever the shape.
+for rows, columns in [(1000, 1000), (1, 600_000), (300_000, 2)]:
+    options = f"--rows {rows} --columns {columns} --missing {(rows + columns) // 2}"
+    assert repair_squares(options) == repair_squares(f"{options} --max-price 2")
+    with open("puzzle.txt") as puzzle:
+        puzzle.readline()
+        assert set(puzzle.read().split()) <= {"/", "\\", "x", "1", "2"}
