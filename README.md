@@ -84,7 +84,11 @@ These hold for the verdict on every pupil's answer, once it has been read:
   at least 1. No other saves more. A tie goes to a drop, then to the earliest square out, then in.
 
 And for every size, seed and choice of options, before the puzzle is written out:
-- A new puzzle can be solved, and has just one cheapest repair, which adds `--missing` braces.
+- A new puzzle can be solved, and has just one cheapest repair, which adds `--missing` braces. Nothing in
+  it is free.
+- With `--max-price N`, every price is from 1 to N, and none is higher than without it. Every brace, slant
+  and blocked square is the same, and so are the squares of the one cheapest repair.
+- That option only takes a price down to below N where, at 1 more, another repair would tie for cheapest.
 
 The proofs stop there. "Rigid" and "held" in them mean linked by braces. They cover the runs that
 finish, and don't rule out a crash or running out of memory. They rely on the claims of Stet's own
@@ -98,8 +102,9 @@ libraries, such as its sorting and union-find.
 - The pictures, which are read back out of the SVG on frames of up to 12 by 30: every pole, brace,
   slant, dash, price, name and link, and each group's color. That includes which of a pupil's braces
   are drawn, and which are dotted. No test renders them.
-- That a new puzzle follows `--spare` and `--blocked`, and has prices of 1 to 9.
-- That a seed keeps making the same puzzle. Four whole files are pinned, and a checksum of 300 more.
+- That a new puzzle follows `--spare` and `--blocked`, and has no price above 9 without `--max-price`.
+- That a seed keeps making the same puzzle. Ten whole files are pinned, six of them with `--max-price`,
+  and a checksum of 300 more.
 - Reading the options and a class's answers, reading and writing puzzle files, and never saving a
   picture over its puzzle or the answers.
 - That the key says so when it has more groups than colors, and that a pupil's page stays A4.

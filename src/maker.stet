@@ -58,6 +58,7 @@ fn any_brace(edit rng: Rng) -> Cell {
 // The same recipe and seed always give the same puzzle.
 pub fn make(recipe: Recipe, seed: Int) -> Frame {
   claim result.rows == recipe.rows and result.columns == recipe.columns
+  claim price_cap.has_nothing_free(result)
 
   // It can be solved, by adding `missing` braces, and any other repair costs more.
   claim if result.braces() returns braces {
@@ -120,6 +121,23 @@ pub fn make(recipe: Recipe, seed: Int) -> Frame {
 
 // The same puzzle as `make` gives, with its prices brought down to fit.
 pub fn make_capped(recipe: Recipe, seed: Int, max_price: MaxPrice) -> Frame {
+  claim every square: Square {
+    if result.cell(square) is some(:priced(price)) { 1 <= price <= max_price }
+  }
+
+  // Nothing changes but prices, and none of them goes up.
+  claim if make(recipe, seed) returns usual {
+    price_cap.only_prices_differ(usual, result)
+      and every square: Square { result.price(square) <= usual.price(square) }
+  }
+
+  // An older class and a younger one have the same right answer, and no other.
+  claim if make(recipe, seed) returns usual and usual.braces() returns braces {
+    any best: List<Square> {
+      price_cap.just_keeps_answer(usual, result, braces, best, max_price)
+    }
+  }
+
   price_cap.apply(make(recipe, seed), max_price)
 }
 
@@ -129,7 +147,7 @@ fn price_planned(edit frame: Frame, edit rng: Rng, planned: [Square]) {
   claim frame.rows == (old frame).rows and frame.columns == (old frame).columns
   claim every square: Square {
     if planned.has(square) {
-      frame.is_for_sale(square)
+      frame.is_for_sale(square) and frame.price(square) >= 1
     } else {
       frame.cell(square) == (old frame).cell(square)
     }

@@ -105,6 +105,14 @@ pub fn find(frame: Frame) -> Redundancy {
 
 // The braces that aren't redundant, if the frame had just these.
 pub fn essential(frame: Frame, braces: [Square]) -> Set<Square> {
+  claim every square: Square {
+    if frame.has(square) {
+      result.has(square) == (braces.has(square) and not holds(all_but(braces, square), square))
+    }
+  } by {
+    if braces.has(square) { layers_decide(Layers.of(braces), braces, square) }
+  }
+
   layers = Layers.of(braces)
   layers.in_skeleton.difference(layers.in_loops(frame))
 }

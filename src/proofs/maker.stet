@@ -15,7 +15,7 @@ spec fn are_open(open: [Square], given: [Square], planned: [Square]) -> Bool {
 
 spec fn is_priced_for(frame: Frame, given: [Square], planned: [Square]) -> Bool {
   is_braced_as(frame, given, given)
-    and (every square in planned { frame.is_for_sale(square) })
+    and (every square in planned { frame.is_for_sale(square) and frame.price(square) >= 1 })
     and undercuts_the_rest(frame, given, planned)
 }
 

@@ -26,7 +26,7 @@ proof fn one_is_loose(braces: [Square], added: [Square], squares: [Square], held
 }
 
 // A repair can lose a square if what replaces it holds that square.
-proof fn still_repairs(
+pub proof fn still_repairs(
   frame: Frame,
   braces: [Square],
   rival: [Square],
