@@ -51,7 +51,6 @@ proof fn stand_in_costs_more(
 
   rival = best.without(at) + [other]
   repair.still_repairs(frame, braces, best, at, rival)
-  prove is_repair(frame, braces, rival) and rival.has(other)
   prove total_price(frame, rival) > total_price(frame, best)
 }
 
@@ -62,8 +61,6 @@ proof fn can_stand_in(braces: [Square], best: [Square], helpers: [Square], at: I
   }
 
   claim holds(braces + (best.without(at) + [other]), best[at])
-
-  prove every square in best { square == best[at] or best.without(at).has(square) }
 
   links.more_hold_as_much(braces + (best.without(at) + [other]), helpers + [other])
 }
@@ -86,16 +83,14 @@ proof fn is_still_undercut(
   if not holds(cheaper, other) {
     links.more_hold_as_much(cheaper + best, braces + best)
     at = links.turning_point(cheaper, best, other)
-    links.either_holds_the_other(cheaper + best[..at], best[at], other)
     links.each_brace_holds(cheaper + best[..at])
     prove not (cheaper + best[..at]).has(best[at])
-    prove every square in cheaper + best[..at] {
-      square != best[at] and (braces.has(square) or best.has(square))
-    }
 
     can_stand_in(braces, best, cheaper + best[..at], at, other)
     links.more_hold_as_much(all_but(braces + offers, best[at]), cheaper + best[..at] + [other])
     stand_in_costs_more(frame, braces, best, at, other)
+
+    // So that square was kept below the limit, and it's one of the cheaper ones after all.
     prove capped.price(best[at]) < capped.price(other)
   }
 }
@@ -120,7 +115,6 @@ proof fn still_wins_alone(
     is_still_undercut(frame, capped, braces, offers, best, max_price, other)
   }
 
-  repairs_are_the_same(frame, capped, braces, best)
   repair.undercutting_wins_alone(capped, braces, best)
 }
 
