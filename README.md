@@ -58,41 +58,46 @@ unknown name, 3 if the output can't be written, 102 if memory runs out, and 141 
 prints to is closed.
 
 ## What's proved
-These hold for the answer to every frame, once it has been read:
-- It's found to be rigid exactly when its braces link all its rows and columns. Then, and only then,
-  its repair is empty.
+A square is "held" if braces link its row to its column, directly or through other rows and columns.
+Otherwise it's "loose". A frame is "rigid" if all its squares are held.
+
+For every puzzle, once it has been read:
+- The frame is found to be rigid exactly when it is. Then, and only then, its repair is empty.
 - The repair makes it rigid, uses only squares that have a price, and costs the sum of those prices.
   No other repair costs less, and one is found whenever any exists.
 - The repair needs each of its squares, even a free one, and names none twice. It lists them cheapest
   first, and of two loose squares at one price, it takes the earlier in reading order.
-- A brace is found to be redundant exactly when the other braces hold every square that was held
-  with it. The braces that are said to be able to go at once can do so without loosening anything,
-  and no larger set could. Both lists are in reading order, with no brace twice.
-- Where the leaning joints are worked out, every pole keeps its exact length and every braced square
-  stays square, a pupil's too. If the frame can lean, at least one square is out of shape, and otherwise
-  it's upright. No square is turned inside out, and each keeps more than a third of its area.
+- A brace is found to be redundant exactly when taking out just that one loosens no square. The braces
+  that "can go at once" can all come out together without loosening one, and no larger set could.
+  Both lists are in reading order, with no brace twice.
+- In the leaning shape, every pole keeps its exact length and every braced square stays square, a pupil's
+  too. If the frame can lean, at least one square is out of shape, and otherwise it's upright. No square
+  is turned inside out, and each keeps more than a third of its area. Drawing that shape is only tested.
 
-These hold for the verdict on every pupil's answer, once it has been read:
-- A repair is right exactly when it uses only priced squares, makes the frame rigid, and no repair costs
-  less. `impossible` is right exactly when there's no repair.
-- An answer isn't allowed exactly when it names a square that has no price.
+For every pupil's answer, once it has been read:
+- A repair is marked right exactly when it uses only priced squares, makes the frame rigid, and no repair
+  costs less. `impossible` is right exactly when there's no repair.
+- An answer is marked "not allowed" exactly when it names a square that has no price.
 - What was spent and how much too much it was are correct, with a repeated square counted once.
-- The wasted squares are just those that are held when their turn comes, and are listed in that order.
-- A finish makes the frame rigid with priced squares that the pupil doesn't have, and no other finish
-  costs less. Its ties and order are as above, and there's none only if the puzzle has no repair.
+- If the frame still leans, the pupil's squares are taken cheapest first, with ties in reading order. The
+  wasted ones are exactly those that are already held when their turn comes, and are listed in that order.
+- The squares named "to finish" make the frame rigid, have prices, and aren't the pupil's already. No other
+  finish costs less, and its ties and order are the same as a repair's. There's always one if the puzzle
+  can be repaired.
 - Every repair that's too dear gets a drop or a swap that keeps it rigid and saves what it says, which is
-  at least 1. No other saves more. A tie goes to a drop, then to the earliest square out, then in.
+  at least 1. No other drop or swap saves more. A tie goes to a drop, then to the earliest square taken
+  out, then to the earliest put in, but that choice among ties is only tested.
 
-And for every size, seed and choice of options, before the puzzle is written out:
+For every size, seed and choice of options, before a new puzzle is written out:
 - A new puzzle can be solved, and has just one cheapest repair, which adds `--missing` braces. Nothing in
   it is free.
 - With `--max-price N`, every price is from 1 to N, and none is higher than without it. Every brace, slant
   and blocked square is the same, and so are the squares of the one cheapest repair.
-- That option only takes a price down to below N where, at 1 more, another repair would tie for cheapest.
+- That option lowers a price to less than N only if another repair would tie for cheapest were the price
+  1 higher.
 
-The proofs stop there. "Rigid" and "held" in them mean linked by braces. They cover the runs that
-finish, and don't rule out a crash or running out of memory. They rely on the claims of Stet's own
-libraries, such as its sorting and union-find.
+The proofs stop there. They cover the runs that finish, and don't rule out a crash or running out of
+memory. They rely on the claims of Stet's own libraries, such as its sorting and union-find.
 
 ## What's only tested
 - That linked rows and columns really mean a stiff frame. A model of bars and joints that knows
