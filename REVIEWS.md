@@ -52,3 +52,44 @@ Here shed.txt is the puzzle in README.md.
   pupil's page doesn't. Try `Al:` on a 9 by 9 frame with braces down its diagonal.
 - **`mark` prints a name's control characters as they are,** so a name with ESC `[2J` in it would clear the
   teacher's terminal.
+
+## 2027-01-08, at 463ef04
+A second look at the same code, where the review above didn't go. One small new bug, in the layout of a pupil's
+page. I found no wrong repair, verdict or price. The two bugs above haven't been fixed yet.
+
+### What I tried
+- 600 puzzles of up to 40 by 40 from the first version (9191e70), with extreme seeds and options. Their first lines
+  made the same files, with the same answers, in two later versions and in today's build and release. The key's
+  repair was marked right in each, with and without `--max-price`.
+- Saves that hit a size limit, were killed, or ran eight at once, and saves to named pipes, descriptors, dangling links
+  and odd file names. Each left the old file or the whole new one.
+- Odd ways to write numbers and options, names that look like options or markup, UTF-16, and pupils' likely slips.
+- Pages in Chromium: printed to PDF, in gray, and measured for text that leaves the page. The usual pages print on
+  one A4 sheet. On US Letter they take two, and so does a key that has grown longer.
+- A class of 30 at 1000 by 1000, answers that name about 160,000 squares, very long names and words, and a staircase
+  of braces at 2000 by 2000. None took over a second or so.
+
+### Bugs
+Here shed.txt is the puzzle in README.md.
+
+1. **A long name in capitals pushes the line of marking off a pupil's page.** It takes about 65 characters, as when
+   a team hands in one answer.
+
+       team='MOHAMMED AHMED, HANNAH MORGAN, GEORGE WOODWARD AND GEMMA CHAMBERS'
+       echo "$team: B3 C3" | scaffold feedback shed.txt - "$team" -o team.svg
+
+   The page should show the whole line, ending in `right, for 3.` The marking ticket says that the page has that
+   line, and NOTES.md says that a very long one is set smaller. In Chromium, with Liberation Sans standing in for
+   Helvetica, it's cut off by the page's right edge at `right, f`, and the next line is `3.` The exit code is 0.
+
+### For the owner to decide
+- **The worksheet never shows how to name a square.** It speaks of "its row (a number)" before "its column (a letter)",
+  so a pupil may well write `3B`. As the ticket asks, one such word stops the whole class from being marked.
+- **A line that begins with `#` vanishes, even if it wasn't meant as a comment.** With `#` for a blocked square, as in a
+  crossword, the rows `/ / 4`, `# \ 2` and `3 1 2` are solved as a frame of two rows, and the answer says to brace B2,
+  which has a brace. `#1 Al: B3 C3` is left out of the marking and the tally. Neither gets a warning.
+- **Spaces inside a name have to match exactly.** `Al Li` with one space and with two are marked as two pupils. If the
+  answers have a no-break space there, as pasted text may, `feedback` can't find `Al Li`.
+- **A worksheet doesn't say which puzzle it is.** After `scaffold new | scaffold sheet - -o sheet.svg` the seed is
+  gone, and the puzzle has to be retyped from the picture to get its key.
+- **`cat shed.txt | scaffold mark - /dev/stdin` says `0 of 0 right.`** and exits 0, where `mark - -` is refused.
