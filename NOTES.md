@@ -1,9 +1,7 @@
 # Notes
 
 ## Open questions about the spec
-- **May `--max-price N` take a price below N?** Just cutting prices to N would often leave several cheapest
-  repairs, against rule 7. So a square of the repair that cost N or more becomes N - 1 if another square
-  could stand in for it. With `--seed 7 --max-price 5`, E6 goes from 6 to 4. The repair keeps its squares.
+None.
 
 ## Rules that must always hold
 1. A frame is called rigid exactly when its braces link all its rows and columns.
@@ -51,7 +49,8 @@
   `b03` is B3. One in row 0, or too far out for any frame, is just outside the frame.
 - A name ends at the first colon. An accent counts the same whether it's typed as one character or two.
   A byte that isn't UTF-8 is shown as U+FFFD, and on a page so is a character that SVG forbids.
-- `Al` and `al` are two pupils, and `feedback` needs a name's capitals as the answers have them.
+- `Al` and `al` are two pupils, and `feedback` needs a name's capitals, and the spaces inside it, as the
+  answers have them.
 - Answers with no pupils aren't an error: the tally is `0 of 0 right.`
 - A pupil's squares are taken cheapest first, with ties in reading order, and one is wasted if it's
   held by then. A finish keeps them all, and has the ties and the order of `solve`.
