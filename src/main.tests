@@ -1,5 +1,6 @@
 // These tests run the real main on a simulated machine.
-import server/scenarios { CommandResult, read_file, run_command, write_file }
+import tasks
+import server/scenarios { CommandResult, read_file, run_command, start_command, write_file }
 import ./model
 import ./shapes
 
@@ -147,6 +148,21 @@ test "a pupil's page is saved, but never over the puzzle or the answers" with sc
       == refusal("the picture would replace the puzzle file")
     expect read_file("class.txt") == class and read_file("shed.txt") == shed
     expect run_command("{command} -o lost/al.svg", input: input).exit_code == 3
+  })
+}
+
+test "a puzzle that's edited while the answers are awaited is kept" with scenarios {
+  with_tool(() => {
+    refused = refusal("the picture would replace the puzzle file")
+    expect run_command("feedback shed.txt - Al -o ./shed.txt", input: "Al: B3\n") == refused
+
+    waiting = start_command("feedback shed.txt - Al -o shed.txt")
+    _ = tasks.sleep(1s)
+    write_file("shed.txt", "{shed}# Year 8\n")
+    waiting.type_text("Al: B3\n")
+    waiting.close_input()
+    expect waiting.wait_for_exit(1m) == 2 and waiting.stderr() == refused.stderr
+    expect read_file("shed.txt") == "{shed}# Year 8\n"
   })
 }
 
