@@ -1,4 +1,5 @@
 // These tests run the real main on a simulated machine.
+import sim
 import tasks
 import server/scenarios { CommandResult, read_file, run_command, start_command, write_file }
 import ./model
@@ -163,6 +164,33 @@ test "a puzzle that's edited while the answers are awaited is kept" with scenari
     waiting.close_input()
     expect waiting.wait_for_exit(1m) == 2 and waiting.stderr() == refused.stderr
     expect read_file("shed.txt") == "{shed}# Year 8\n"
+  })
+}
+
+test "no picture is saved over an input, whenever that's edited" with scenarios {
+  set_time_limit(120s)
+  (command, kind, file) = each(
+    ("sheet shed.txt", "puzzle", "shed.txt"),
+    ("key shed.txt", "puzzle", "shed.txt"),
+    ("feedback shed.txt class.txt Al", "puzzle", "shed.txt"),
+    ("feedback shed.txt class.txt Al", "answers", "class.txt"),
+  )
+
+  operation = each(1..=30)
+  with_tool(() => {
+    write_file("class.txt", "Al: B3\n")
+    original = read_file(file) else panic("it wasn't written")
+    edited = "{original}# Year 8\n"
+    (ended, pause) = sim.pause_at_file_operation(
+      operation,
+      1m,
+      () => run_command("{command} -o ./{file}"),
+      _ => write_file(file, edited),
+    )
+
+    expect ended == refusal("the picture would replace the {kind} file")
+    expect read_file(file) == if pause is none { original } else { edited }
+    if operation == 30 { expect pause is none }  // So no operation was left out.
   })
 }
 
