@@ -22,6 +22,8 @@ None.
 12. In a puzzle made with `--max-price N`, every price is from 1 to N.
 13. That option changes nothing in the frame but prices. Every brace, its slant and every blocked square
     are as they'd be without it.
+14. A picture is never saved over a file named as its puzzle or its answers, whatever that file holds
+    by then.
 
 ## Other rules
 - A brace is redundant if it can go alone. So all four braces of a loop are, although only one can go.
@@ -40,8 +42,8 @@ None.
 - `--spare` gives fewer braces than it asks for if the groups have no squares left for them.
 - `--blocked` always leaves one square open besides the repair's, if there is one, even at 100.
 - Without `--missing`, a frame that needs fewer than three braces is made with none.
-- A picture is never saved over the file of its puzzle or its answers, or an exact copy of either, even
-  if that came through a pipe. Any other file is replaced.
+- A picture isn't saved over an exact copy of its puzzle or its answers either, even if those came
+  through a pipe. Any other file is replaced. One terminal or pipe may be both an input and the output.
 - Pictures are scaled to fit A4, and the key's page grows longer if its answers need the room. A pupil's
   page is always A4, so a very long line of marking is set smaller.
 - A side can have up to 2^30 squares, so in practice memory is the only limit on a frame's size.

@@ -53,6 +53,12 @@ A pupil's page has that pupil's line, and the frame with their braces, leaning i
 it can be photocopied, an old brace is thin, the pupil's are thick and have a price tag, and one
 that's wasted or should be dropped or swapped is dotted.
 
+`-o` replaces a file without asking. But `sheet`, `key` and `feedback` exit 2 if that file is the puzzle or
+the answers, however its path is spelled or linked, and even if you edit it during the run. That covers
+`- < puzzle.txt`, and exact copies too. A pipe doesn't say where its text came from, so a file that no longer
+matches that text can't be recognized: `grep -v '#' p.txt | out/scaffold key - -o p.txt` replaces p.txt.
+Standard input that's been partly read, or is open for writing too, counts as a pipe.
+
 A wrong answer isn't an error. The exit code is 2 for a bad option, puzzle or line of answers, or an
 unknown name, 3 if the output can't be written, 102 if memory runs out, and 141 if the pipe that it
 prints to is closed.

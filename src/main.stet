@@ -75,25 +75,67 @@ fn write(out: Path?, text: Str) {
   io.save_or_print(out, add => add(text)) catch e { fail Failure.write_failed("{e}") }
 }
 
-fn has_contents(path: Path, bytes: [u8]) -> Bool {
-  stat = io.stat(path) else return false
-  stat.kind is :file and stat.size == bytes.size and io.read(path) == bytes
+// Looks at standard input if there's no path. A pipe or a terminal gives none, since writing to
+// one replaces nothing.
+fn regular_file(path: Path?) -> io.Stat? {
+  if path is some(named) {
+    stat = try io.stat(named)
+    if stat.kind is :file { stat } else { none }
+  } else {
+    if Stdin.stat_file() is :ok(stat) { stat } else { none }
+  }
 }
 
-// A pipe doesn't say which file it's fed from, so this goes by what's in the file.
-fn refuse_to_replace(out: Path?, kind: Str, input: [u8]) {
+fn is_same(first: io.Stat?, second: io.Stat?) -> Bool {
+  first is some(one) and second is some(other) and one.is_same_file(other)
+}
+
+// Where a picture's puzzle or answers came from when the run began. An editor may since have
+// changed that file, moved it or put another in its place.
+type Source {
+  kind: Str,
+  path: Path?,
+  original: io.Stat?,
+  was_output: Bool = false,
+  held: io.File? = none,  // While the original is open, no new file can be given its identity.
+}
+
+fn Source.new(kind: Str, path: Path?, out: Path?) -> Source {
+  original = regular_file(path) catch e { fail Failure.bad_input("{e}") }
+  var source = Source { kind, path, original }
+  if original is none or out is none { return source }
+  if path is some(named) {
+    source.held = io.open(named) catch e { fail Failure.bad_input("{e}") }
+  }
+
+  target = regular_file(out) catch e { fail Failure.write_failed("{e}") }
+  source.was_output = is_same(original, target)
+  source
+}
+
+fn Source.is_at(self, out: Path, contents: [u8]) -> Bool {
+  if @was_output { return true }
+  target = regular_file(out) else return false
+  if is_same(@original, target) or is_same(regular_file(@path), target) { return true }
+
+  // A pipe doesn't say which file it's fed from, so an exact copy counts too.
+  target.size == contents.size and io.read(out) == contents
+}
+
+fn refuse_to_replace(out: Path?, source: Source, contents: [u8]) {
   output = out else return
-  is_input = has_contents(output, input) catch e { fail Failure.write_failed("{e}") }
+  is_input = source.is_at(output, contents) catch e { fail Failure.write_failed("{e}") }
   if is_input {
-    fail Failure.bad_input("the picture would replace the {kind} file")
+    fail Failure.bad_input("the picture would replace the {source.kind} file")
   }
 }
 
 fn draw(puzzle: Path?, out: Path?, page: fn(Frame) -> Text) {
+  source = Source("puzzle", puzzle, out)
   bytes = read(puzzle)
-  frame = parse(bytes)
-  refuse_to_replace(out, "puzzle", bytes)
-  write(out, page(frame))
+  picture = page(parse(bytes))
+  refuse_to_replace(out, source, bytes)
+  write(out, picture)
 }
 
 fn mark(puzzle: Path?, answers: Path?) {
@@ -102,13 +144,16 @@ fn mark(puzzle: Path?, answers: Path?) {
 }
 
 fn feedback(puzzle: Path?, answers: Path?, name: Str, out: Path?) {
+  puzzle_source = Source("puzzle", puzzle, out)
+  class_source = Source("answers", answers, out)
   [puzzle_bytes, class_bytes] = read_both(puzzle, answers)
   frame = parse(puzzle_bytes)
   pupil = class_text.find(parse_class(class_bytes), name)
     else fail Failure.bad_input("the answers have no pupil called \"{name}\"")
-  refuse_to_replace(out, "puzzle", puzzle_bytes)
-  refuse_to_replace(out, "answers", class_bytes)
-  write(out, pages.feedback(frame, pupil))
+  picture = pages.feedback(frame, pupil)
+  refuse_to_replace(out, puzzle_source, puzzle_bytes)
+  refuse_to_replace(out, class_source, class_bytes)
+  write(out, picture)
 }
 
 // The file begins with a comment that says how to make it again.
