@@ -105,6 +105,28 @@ test "names that differ in their capitals are different pupils" with scenarios {
   })
 }
 
+test "files that begin with byte-order marks can be joined" with scenarios {
+  al = "\u{feff}Al: B3 C3\r\n"
+  bo = "\u{feff}Bo: B3\r\n"
+  class = "{al}\u{feff}# Table 2\r\nCy: A3 C1\r\n\u{feff}\r\n\u{feff}{bo}"
+  puzzle = "\u{feff}# Year 8\n\u{feff}/ / 4\n/ \\ x\r\u{feff}\u{feff}3 1 2\n"
+  marks = """
+    Al: right, for 3.
+    Cy: rigid for 7, which is 4 too much. Swap C1 for C3 to save 2.
+    Bo: still leans after spending 1. To finish, brace C3 for 2.
+    1 of 3 right.
+
+    """
+  with_tool(() => {
+    expect run_command("feedback shed.txt - Bo -o bo.svg", input: al + bo) == CommandResult {}
+    expect read_file("bo.svg") == run_command("feedback shed.txt - Bo", input: "Bo: B3").stdout
+    expect run_command("mark shed.txt -", input: al + al)
+      == refusal("line 2 of the answers: this name is already on line 1")
+    expect run_command("mark shed.txt -", input: class) == CommandResult { stdout: marks }
+    expect run_command("solve -", input: puzzle) == run_command("solve shed.txt")
+  })
+}
+
 test "a mistake in the answers gives its line, and marks nobody" with scenarios {
   (line, reason) = each(
     ("Al: C1 B3", "this name is already on line 2"),
