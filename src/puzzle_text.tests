@@ -1,3 +1,4 @@
+import ./class_text
 import ./model { SmallSide }
 import ./plain { Columns, Rows }
 
@@ -67,4 +68,31 @@ test "each line is one row, however it ends" (layouts: Layouts, columns: SmallSi
   }
 
   panic("the mistake wasn't refused")
+}
+
+// How many byte-order marks a line begins with, and which of some sample lines it is.
+data MarkedLine { marks: MarkCount, sample: Size, ending: Ending }
+type MarkCount = Int where 0 <= it <= 3
+
+// What a file means as a puzzle and as a class's answers, or why it's refused.
+fn meanings(file: Str) -> (Text, Text) {
+  as_puzzle = format(parse(file)) catch problem { problem.message() }
+  as_class = "{class_text.parse(file)}" catch problem { problem.message() }
+  (as_puzzle, as_class)
+}
+
+test "byte-order marks at the start of any line count for nothing" (lines: List<MarkedLine>) {
+  samples = each(
+    ["/ 1", " x \\ # Top", "12 0", "# Year 8", " ", "?"],
+    ["Al: B3", " Bo: impossible", "Zoë: # Away", "# Year 8", " ", ": A1"],
+  )
+
+  var marked = "", unmarked = ""
+  for line in lines {
+    text = samples[line.sample % samples.size] + line.ending.text
+    marked.add("\u{feff}".repeat(line.marks) + text)
+    unmarked.add(text)
+    expect meanings(marked) == meanings(unmarked)
+    expect meanings(marked + "\u{feff}") == meanings(unmarked)
+  }
 }
