@@ -38,7 +38,8 @@ standard input. Columns are lettered from the left, and rows are numbered from t
 
 A class's answers have a line for each pupil: a name, a colon, and squares in either case, separated by
 spaces or commas. No squares means "add nothing", and `impossible` means "it can't be repaired".
-Comments are as in puzzles, and either file may be `-`, but not both. With that puzzle in shed.txt:
+Comments are as in puzzles, and either file may be `-`, but not both. In both, byte-order marks at the start
+of a line are ignored, so you can join files that begin with one. With that puzzle in shed.txt:
 
     $ printf '%s\n' 'Zoë Li: b3, C3' 'Al: A3 C1' 'Bo: C2' 'Cy: A3 B3' 'Di: impossible' > class.txt
     $ out/scaffold mark shed.txt class.txt

@@ -1,4 +1,5 @@
 // Reads and writes a puzzle file, which has a line for each row and a word for each square.
+import unicode
 import ./frame { Cell, Frame, Price, Side }
 
 pub type Problem =
@@ -38,9 +39,12 @@ fn with_plain_line_breaks(text: Str) -> Text {
 
 // Every line of a file, without its comment. A class's answers are split up in the same way.
 pub fn uncommented_lines(text: Str) -> List<Text> {
-  // Some editors begin a file with a byte-order mark.
-  tidied = with_plain_line_breaks(text.trim_prefix("\u{feff}"))
-  tidied.lines().map(line => "{line.cut('#').0}")
+  tidied = with_plain_line_breaks(text)
+  tidied.lines().map(line => {
+    // Some editors begin a file with a byte-order mark, and such files may have been joined.
+    (_, unmarked) = unicode.split_prefix_where(line, c => c == '\u{feff}')
+    "{unmarked.cut('#').0}"
+  })
 }
 
 pub fn parse(text: Str) -> Frame {
