@@ -157,6 +157,18 @@ test "feedback draws the page of the pupil who's named, and of nobody else" with
   })
 }
 
+test "a pupil's page warns of more than eight groups" with scenarios {
+  warning = "This frame can lean in so many ways that a loose square may look square."
+
+  // A3 is blocked, so it links nothing.
+  (squares, warns) = each(("", true), ("G2 F5", true), ("G2 F5 A3", true), ("G2 F5 A2", false))
+  with_tool(() => {
+    expect run_command("new --seed 7 --missing 10 -o loose.txt") == CommandResult {}
+    drawn = run_command("feedback loose.txt - Al", input: "Al: {squares}")
+    expect drawn.exit_code == 0 and shapes.texts(drawn.stdout).has(warning) == warns
+  })
+}
+
 test "a pupil's page is saved, but never over the puzzle or the answers" with scenarios {
   class = "Al: A3 C1\n"
   (files, input) = each(("shed.txt class.txt", ""), ("- class.txt", shed), ("shed.txt -", class))
