@@ -155,6 +155,13 @@ test "the key of a bare frame says that it has run out of colors" {
   expect shapes.texts(file).join(" ").contains("There are 9 groups but only 8 colors, {caution}.")
 }
 
+fn tilt_count(picture: Str) -> Int {
+  // A quarter turn takes each upright pole to the level pole that has the same tilt.
+  Set.of(shapes.segments(picture, "pole").map(((x1, y1, x2, y2)) => {
+    if x2 - x1 > y2 - y1 { (x2 - x1, y2 - y1) } else { (y2 - y1, x1 - x2) }
+  })).size
+}
+
 test "the key warns just when unlinked lines look alike" (rows: Rows, columns: Columns, seed: Int) {
   set_time_limit(120s)
   frame = plain.any_frame(rows, columns, seed)
@@ -162,16 +169,27 @@ test "the key warns just when unlinked lines look alike" (rows: Rows, columns: C
   groups = plain.ways_to_move(frame, model.braced_squares(frame)) + 1
   picture = shapes.figures(file)[0]
   colors = Set.of(shapes.labels(picture).map(label => copy label.color))
-
-  // A quarter turn takes each upright pole to the level pole that has the same tilt.
-  tilts = Set.of(shapes.segments(picture, "pole").map(((x1, y1, x2, y2)) => {
-    if x2 - x1 > y2 - y1 { (x2 - x1, y2 - y1) } else { (y2 - y1, x1 - x2) }
-  }))
-
   words = shapes.texts(file).join(" ")
-  if min(colors.size, tilts.size) < groups {
+  if min(colors.size, tilt_count(picture)) < groups {
     expect words.contains("There are {groups} groups but only {colors.size} colors, {caution}.")
   } else {
     expect not words.contains(caution)
   }
+}
+
+test "a pupil is warned just when groups share a tilt" (rows: Rows, columns: Columns, seed: Int) {
+  set_time_limit(120s)
+  frame = plain.any_frame(rows, columns, seed)
+  squares = plain_marking.any_squares(frame, seed)
+  (pupil, built) = each(
+    (pupil_with(squares), plain_marking.braced(frame, squares)),
+    (Pupil { name: "Al", attempt: :impossible }, frame),
+  )
+
+  file = feedback(frame, pupil)
+  groups = plain.ways_to_move(built, model.braced_squares(built)) + 1
+  warns = shapes.texts(file)
+    .has("This frame can lean in so many ways that a loose square may look square.")
+  expect warns == (groups > 8)
+  expect warns == (tilt_count(shapes.figures(file)[0]) < groups)
 }
