@@ -37,7 +37,7 @@ None.
 - The leaning picture holds still the group of linked rows and columns that has the most columns,
   in front of a gray outline of the upright frame. The other groups share seven tilts and seven
   colors, so with more than eight groups some look alike, and a loose square may be drawn square.
-  The key then says so.
+  The key then says so. So does a pupil's page, which counts the groups with the pupil's allowed braces.
 - A new puzzle's first line is a comment with the command that makes it again. Its prices are 1 to 9,
   or to `--max-price`. If that's given, even as 9, the comment has it just before `--seed`.
 - `--spare` gives fewer braces than it asks for if the groups have no squares left for them.

@@ -139,9 +139,18 @@ pub fn feedback(frame: Frame, pupil: Pupil) -> Text {
   var page =
     Page.new("The frame is drawn with your braces added. If it can still lean, it's shown leaning.")
   page.fitted_paragraph(remarks.line(frame, pupil.name, verdict), max_height: 200)
-  figure = drawing.attempted(frame, pupil.attempt.bought(frame), Set.of(verdict.unwanted()))
-  page.add(figure.placed(Box { x: margin, y: page.y + 20, width: text_width, height: 640 }))
-  page.y += 670
+
+  // A long line of marking fills the page, so the warning takes its room from the picture.
+  bottom = page.y + 660
+  bought = pupil.attempt.bought(frame)
+  if Groups.of(frame, frame.braces() + bought).count > pose.tilt_count {
+    page.paragraph("This frame can lean in so many ways that a loose square may look square.")
+  }
+
+  top = page.y + 20
+  figure = drawing.attempted(frame, bought, Set.of(verdict.unwanted()))
+  page.add(figure.placed(Box { x: margin, y: top, width: text_width, height: bottom - top }))
+  page.y = bottom + 10
 
   // The samples are large, so that a photocopy keeps their shapes.
   legend: List<(Look, Text)> = [

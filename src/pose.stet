@@ -23,6 +23,8 @@ table Tilt | run: Int | drop: Int {
   right_31 | 280      | 165
 }
 
+pub const tilt_count = Tilt.all.size
+
 // Groups take the tilts in turn. Only group 0 is level, so every other group moves against it.
 fn tilt_of(group: Size) -> Tilt {
   claim (result == :level) == (group == 0)
