@@ -1,3 +1,4 @@
+import ./lettering
 import ./model { SmallSide }
 import ./plain { Columns, Rows }
 import ./plain_marking
@@ -141,6 +142,25 @@ test "a pupil's page is A4, and the whole line of marking fits above the picture
   }
 
   if frame.rows <= 40 and name == "Al" { expect scale == 1.0 }
+}
+
+fn expect_within_margins(file: Str) {
+  expect file.contains(`width="210mm" height="297mm" viewBox="0 0 840 1188"`)
+  for line in lettering.lines(file) {
+    expect 50.0 <= line.left and line.right <= 790.0
+    expect 50.0 <= line.baseline - 0.75 * line.size and line.baseline + 0.25 * line.size <= 1138.0
+  }
+}
+
+fn all_words(file: Str) -> Text { lettering.lines(file).map(line => copy line.words).join(" ") }
+
+test "a long name in capitals stays within the margins" {
+  team = "MOHAMMED AHMED, HANNAH MORGAN, GEORGE WOODWARD AND GEMMA CHAMBERS"
+  name = each(team, "W".repeat(65))
+  pupil = pupil_with([Square { row: 2, column: 1 }, Square { row: 2, column: 2 }])
+  file = feedback(parse("/ / 4\n/ \\ x\n3 1 2"), Pupil { ..pupil, name })
+  expect all_words(file).contains("{name}: right, for 3.")
+  expect_within_margins(file)
 }
 
 test "a name can't break a pupil's page" {
