@@ -1,3 +1,4 @@
+import random
 import ./lettering
 import ./model { SmallSide }
 import ./plain { Columns, Rows }
@@ -161,6 +162,51 @@ test "a long name in capitals stays within the margins" {
   file = feedback(parse("/ / 4\n/ \\ x\n3 1 2"), Pupil { ..pupil, name })
   expect all_words(file).contains("{name}: right, for 3.")
   expect_within_margins(file)
+}
+
+test "a name that's all one character stays within the margins, in long words or short" {
+  set_time_limit(120s)
+  letter = lettering.alphabet[each(0..lettering.alphabet.size)]
+  (length, count) = each((1, 100), (4, 40), (19, 8), (200, 1))
+  name = "{"{letter}".repeat(length)} ".repeat(count) + "Li"
+  expect_within_margins(feedback(parse("/"), Pupil { ..pupil_with([]), name }))
+}
+
+test "a worksheet's and a pupil's sentences are within the margins, and clear of each other" (
+  rows: Rows,
+  columns: Columns,
+  seed: Int,
+) {
+  set_time_limit(120s)
+  var rng = random.new(seed)
+  var name = "Al"
+  for _ in 0..rng.below(30) {
+    letter = lettering.alphabet[rng.below(lettering.alphabet.size)]
+    if rng.chance(0.7) { name.add(" ") }
+    name.add("{letter}".repeat(1 + rng.below(30)))
+  }
+
+  frame = plain.any_frame(rows, columns, seed)
+  pupil = Pupil { ..pupil_with(plain_marking.any_squares(frame, seed)), name }
+  for file in [sheet(frame), feedback(frame, pupil)] {
+    expect_within_margins(file)
+    lines = lettering.lines(file).filter(line => line.left == 50.0)
+    for at in 1..lines.size {
+      expect lines[at - 1].baseline + lines[at].size <= lines[at].baseline
+    }
+  }
+}
+
+test "an ordinary line of marking is full size" {
+  name = each("Al", "Zoë Li", "WILLIAM WOODWARD", "Mohammed Ahmed and Hannah Morgan-Chambers")
+  file = feedback(parse("1 1 1 1 1 1 1\n".repeat(6)), Pupil { ..pupil_with([]), name })
+  line = try lettering.lines(file).first_where(it => it.words.starts_with("{name}: still leans"))
+  expect line.size == 17.0
+}
+
+test "the key stays within its right margin, even with columns such as AWM" {
+  file = key(parse("{"/ ".repeat(1320)}\n".repeat(2)))
+  expect lettering.lines(file).all(line => line.right <= 790.0)
 }
 
 test "a name can't break a pupil's page" {
