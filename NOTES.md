@@ -25,6 +25,7 @@ None.
 14. A picture is never saved over a file named as its puzzle or its answers, whatever that file holds
     by then.
 15. Byte-order marks at the start of a line never change what a puzzle or a class's answers mean.
+16. The worksheet and a pupil's page are each one A4 page, with all their sentences inside the margins.
 
 ## Other rules
 - A brace is redundant if it can go alone. So all four braces of a loop are, although only one can go.

@@ -54,6 +54,9 @@ A pupil's page has that pupil's line, and the frame with their braces, leaning i
 it can be photocopied, an old brace is thin, the pupil's are thick and have a price tag, and one
 that's wasted or should be dropped or swapped is dotted.
 
+A long name or line is wrapped, or set smaller, to stay within the margins. The viewer chooses the font, and
+the pages allow for Helvetica and Arial. A wider font, or a character that those two lack, may still overrun.
+
 `-o` replaces a file without asking. But `sheet`, `key` and `feedback` exit 2 if that file is the puzzle or
 the answers, however its path is spelled or linked, and even if you edit it during the run. That covers
 `- < puzzle.txt`, and exact copies too. A pipe doesn't say where its text came from, so a file that no longer

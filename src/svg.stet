@@ -101,8 +101,23 @@ pub fn Page.add(edit self, take part: Html) { @parts.push(part) }
 const body_font = Font { size: 17 }
 const line_height = 24
 
-// The viewer chooses the font, so this allows for a wide one.
-fn width_of(text: Str) -> F64 { F64(text.size * body_font.size) * 0.56 }
+// At least the character's width in Helvetica or Arial, as a percentage of the font's size.
+fn room_for(character: Char) -> Int {
+  match character {
+    'i' | 'j' | 'l' | ',' | '.' | ':' => 28
+    'W' => 112
+    'm' | 'w' | 'A'..='Z' => 84
+    'a'..='z' | '0'..='9' | ' ' | '(' | ')' | '?' | '-' | '\'' => 56
+    '\u{0}'..='\u{17f}' | '\u{300}'..='\u{45f}' => 112  // other common Latin, Greek and Cyrillic
+    else => 168
+  }
+}
+
+fn width_of(text: Str) -> F64 {
+  var percent = 0
+  for character in text.chars { percent += room_for(character) }
+  F64(percent * body_font.size) / 100.0
+}
 
 // Writes wrapped lines at the left margin, and moves down past them.
 pub fn Page.paragraph(edit self, words: Str, width: Int = page_width - 2 * margin) {
