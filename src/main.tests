@@ -141,6 +141,16 @@ test "a mistake in the answers gives its line, and marks nobody" with scenarios 
   })
 }
 
+test "the worksheet says how to name a square, and mark refuses the other way" with scenarios {
+  with_tool(() => {
+    expect shapes.texts(run_command("sheet shed.txt").stdout)
+      .has("Name a square by its letter and then its number, such as A1.")
+    expect run_command("mark shed.txt -", input: "Al: B3 C3\nBo: 3B\n") == refusal(
+      "line 2 of the answers: word 1 after the colon isn't a square such as B3, or `impossible` alone"
+    )
+  })
+}
+
 test "feedback draws the page of the pupil who's named, and of nobody else" with scenarios {
   class = "Alf: A3 C1\nZo\u{eb}: B3 C3\n"
   name = each("Zo\u{eb}", "Zoe\u{308}")
