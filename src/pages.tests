@@ -1,4 +1,5 @@
 import random
+import ./class_text
 import ./lettering
 import ./model { SmallSide }
 import ./plain { Columns, Rows }
@@ -25,6 +26,21 @@ test "the worksheet has a line for the pupil's name, and one for each question" 
   name = try labels.first_where(label => label.words == "Name:")
   [(left, y, right, _), _, _, _] = shapes.segments(file, "rule") else panic("it isn't four lines")
   expect name.x < left and right - left >= 200 and (y - name.y).abs() <= 4
+}
+
+test "every worksheet shows a square's name that mark can read" (
+  rows: Rows,
+  columns: Columns,
+  seed: Int,
+) {
+  set_time_limit(120s)
+  frame = plain.any_frame(rows, columns, seed)
+  words = all_words(sheet(frame))
+  (_, rest) = words.cut_text("Name a square by its letter and then its number, such as ")
+  example = (rest else panic("it names no square")).cut('.').0
+  expect class_text.parse("Al: {example}")[0].attempt is :brace(places)
+    and places.keys() is [:square(square)]
+    and frame.has(square)
 }
 
 test "the key's pictures show the answer" {
