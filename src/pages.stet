@@ -65,6 +65,7 @@ pub fn sheet(frame: Frame) -> Text {
 
   page.paragraph("Each brace links its row (a number) to its column (a letter). Draw the links:")
   add_link_map(edit page, link_map.blank(frame), height: 170)
+  page.paragraph("Name a square by its letter and then its number, such as A1.")
   add_question(edit page, "1. Can this frame lean?")
   add_question(
     edit page,
