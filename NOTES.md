@@ -44,7 +44,7 @@ None.
 - `--spare` gives fewer braces than it asks for if the groups have no squares left for them.
 - `--blocked` always leaves one square open besides the repair's, if there is one, even at 100.
 - Without `--missing`, a frame that needs fewer than three braces is made with none.
-- A picture isn't saved over an exact copy of its puzzle or its answers either, even if those came
+- A picture isn't saved over an exact copy of its puzzle or its answers, even if those came
   through a pipe. Any other file is replaced. One terminal or pipe may be both an input and the output.
 - Pictures are scaled to fit A4, and the key's page grows longer if its answers need the room. A pupil's
   page is always A4, so a very long line of marking is set smaller.

@@ -121,7 +121,10 @@ memory. They rely on the claims of Stet's own libraries, such as its sorting and
 - That a seed keeps making the same puzzle. Ten whole files are pinned, six of them with `--max-price`,
   and a checksum of 300 more.
 - Reading the options and a class's answers, reading and writing puzzle files, and never saving a
-  picture over its puzzle or the answers.
-- That the key says so when it has more groups than colors, and that a pupil's page stays A4.
+  picture over its puzzle or the answers, even if they're edited, moved or linked during the run.
+- That the key and a pupil's page warn that a loose square may look square, just when there are more than
+  eight groups, and that the worksheet says how to name a square.
+- That the worksheet and a pupil's page stay A4, with their sentences inside the margins. These are
+  measured with a table of widths, for ASCII and a few other characters.
 - That large frames finish within a minute: up to 1000 by 1000 or 1 by 600,000 for `new` and `solve`,
   1000 by 1000 or 2 by 300,000 for marking three pupils, and 150 by 200 or 1 by 5,000 for pictures.
