@@ -30,12 +30,49 @@ test "solve reads a file or standard input" with scenarios {
   })
 }
 
+test "solve answers rigid and hopeless frames, ties and the highest prices" with scenarios {
+  most = Int.max_value()
+  (puzzle, leaning, fix, spare) = each(
+    (
+      "/ / /\n/ \\ /\n",
+      "The frame is rigid.",
+      "It needs no repair.",
+      "The redundant braces are A1, B1, C1, A2, B2 and C2. At most 2 can go at once, such as B2 and C2.",
+    ),
+    (
+      "/ 3 X\n2 4 x\n",
+      "The frame can lean.",
+      "It can't be repaired: too many squares are blocked.",
+      "No brace is redundant.",
+    ),
+    (
+      "/ / 5\n/ 0 5\n5 5 5\n",
+      "The frame can lean.",
+      "The cheapest repair costs 10: brace C1 for 5 and A3 for 5.",
+      "No brace is redundant.",
+    ),
+    (
+      "{"/ ".repeat(25)}{most} {most}\n",
+      "The frame can lean.",
+      "The cheapest repair costs 18446744073709551614: brace Z1 for {most} and AA1 for {most}.",
+      "No brace is redundant.",
+    ),
+  )
+
+  with_tool(() => {
+    expect run_command("solve -", input: puzzle)
+      == CommandResult { stdout: "{leaning}\n{fix}\n{spare}\n" }
+  })
+}
+
 test "a puzzle that can't be read is refused, with the reason" with scenarios {
   with_tool(() => {
     expect run_command("solve lost.txt") == refusal("\"lost.txt\": no such file or folder")
     expect run_command("solve -", input: "") == refusal("the puzzle has no squares")
     expect run_command("solve -", input: "1 2\n3")
       == refusal("line 2: this row has 1 square, but the first has 2")
+    expect run_command("key -", input: "# Year 8\n/ / 4\n\n3 1\n")
+      == refusal("line 4: this row has 2 squares, but the first has 3")
     expect run_command("solve -", input: "1 ?")
       == refusal("line 1, square 2: expected /, \\, x or a price from 0 to 9223372036854775807")
   })
@@ -49,9 +86,13 @@ test "a picture is printed or saved, but never over its puzzle" with scenarios {
     expect run_command("{command} shed.txt -o shed.svg") == CommandResult {}
     expect read_file("shed.svg") == printed
 
-    expect run_command("{command} shed.txt -o ./shed.txt")
-      == refusal("the picture would replace the puzzle file")
-    expect read_file("shed.txt") == shed
+    write_file("copy.txt", shed)
+    for out in ["./shed.txt", "copy.txt"] {
+      expect run_command("{command} shed.txt -o {out}")
+        == refusal("the picture would replace the puzzle file")
+    }
+
+    expect read_file("shed.txt") == shed and read_file("copy.txt") == shed
     expect run_command("{command} shed.txt -o lost/shed.svg").exit_code == 3
   })
 }
@@ -102,6 +143,14 @@ test "names that differ in their capitals are different pupils" with scenarios {
     expect shapes.texts(run_command("feedback shed.txt - al", input: class).stdout).has(remark)
     expect run_command("feedback shed.txt - AL", input: class)
       == refusal("the answers have no pupil called \"AL\"")
+  })
+}
+
+test "spaces inside a name count, but an answer's capitals and leading zeros don't" with scenarios {
+  class = "Al Li: b03 C003\nAl  Li: IMPOSSIBLE\n#3 Cy: B3\n"
+  marks = "Al Li: right, for 3.\nAl  Li: wrong, it can be repaired.\n1 of 2 right.\n"
+  with_tool(() => {
+    expect run_command("mark shed.txt -", input: class) == CommandResult { stdout: marks }
   })
 }
 
