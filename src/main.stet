@@ -1,11 +1,14 @@
-// The command line. This is the only module that reads or writes anything.
+// The command line, and a function for each command. Files go through input.stet and output.stet.
 import cli
 import io
 import system
 import ./answer
 import ./class_text
+import ./failure { Failure }
 import ./frame { Frame, Side }
+import ./input { Input }
 import ./maker { Percent, Recipe }
+import ./output
 import ./pages
 import ./price_cap { MaxPrice }
 import ./pupil { Pupil }
@@ -47,113 +50,36 @@ Command is cli.Cli
 New is cli.Cli { out as "-o --out FILE" }
 Output is cli.Cli { out as "-o --out FILE" }
 
-// The ways that a run can fail. Each one holds the message for the user.
-type Failure = bad_input(Text) | write_failed(Text)
-
-fn read(puzzle: Path?) -> List<u8> {
-  io.reader_or_stdin(puzzle).read_all() catch e { fail Failure.bad_input("{e}") }
+fn parse_puzzle(puzzle: Input) -> Frame {
+  puzzle_text.parse(puzzle.text()) catch problem { fail Failure.bad_input(problem.message()) }
 }
 
-fn parse(bytes: [u8]) -> Frame {
-  // Only a comment may hold anything but ASCII, so its encoding doesn't matter.
-  puzzle_text.parse(bytes.utf8_lossy()) catch problem { fail Failure.bad_input(problem.message()) }
+fn parse_class(answers: Input) -> List<Pupil> {
+  class_text.parse(answers.text()) catch problem { fail Failure.bad_input(problem.message()) }
 }
 
-fn read_both(puzzle: Path?, answers: Path?) -> [List<u8>; 2] {
-  if puzzle is none and answers is none {
-    fail Failure.bad_input("the puzzle and the answers can't both come from standard input")
-  }
-
-  [read(puzzle), read(answers)]
+fn solve(puzzle_path: Path?) {
+  frame = parse_puzzle(input.read_puzzle(puzzle_path, out: none))
+  output.write(none, answer.report(frame))
 }
 
-fn parse_class(bytes: [u8]) -> List<Pupil> {
-  class_text.parse(bytes.utf8_lossy()) catch problem { fail Failure.bad_input(problem.message()) }
+fn draw(puzzle_path: Path?, out: Path?, page: fn(Frame) -> Text) {
+  puzzle = input.read_puzzle(puzzle_path, out)
+  picture = page(parse_puzzle(puzzle))
+  output.write_picture(out, picture, made_from: [take puzzle])
 }
 
-fn write(out: Path?, text: Str) {
-  io.save_or_print(out, add => add(text)) catch e { fail Failure.write_failed("{e}") }
+fn mark(puzzle_path: Path?, answers_path: Path?) {
+  (puzzle, answers) = input.read_both(puzzle_path, answers_path, out: none)
+  output.write(none, remarks.report(parse_puzzle(puzzle), parse_class(answers)))
 }
 
-// Looks at standard input if there's no path. A pipe or a terminal gives none, since writing to
-// one replaces nothing.
-fn regular_file(path: Path?) -> io.Stat? {
-  if path is some(named) {
-    stat = try io.stat(named)
-    if stat.kind is :file { stat } else { none }
-  } else {
-    if Stdin.stat_file() is :ok(stat) { stat } else { none }
-  }
-}
-
-fn is_same(first: io.Stat?, second: io.Stat?) -> Bool {
-  first is some(one) and second is some(other) and one.is_same_file(other)
-}
-
-// Where a picture's puzzle or answers came from when the run began. An editor may since have
-// changed that file, moved it or put another in its place.
-type Source {
-  kind: Str,
-  path: Path?,
-  original: io.Stat?,
-  was_output: Bool = false,
-  held: io.File? = none,  // While the original is open, no new file can be given its identity.
-}
-
-fn Source.new(kind: Str, path: Path?, out: Path?) -> Source {
-  original = regular_file(path) catch e { fail Failure.bad_input("{e}") }
-  var source = Source { kind, path, original }
-  if original is none or out is none { return source }
-  if path is some(named) {
-    source.held = io.open(named) catch e { fail Failure.bad_input("{e}") }
-  }
-
-  target = regular_file(out) catch e { fail Failure.write_failed("{e}") }
-  source.was_output = is_same(original, target)
-  source
-}
-
-fn Source.is_at(self, out: Path, contents: [u8]) -> Bool {
-  if @was_output { return true }
-  target = regular_file(out) else return false
-  if is_same(@original, target) or is_same(regular_file(@path), target) { return true }
-
-  // A pipe doesn't say which file it's fed from, so an exact copy counts too.
-  target.size == contents.size and io.read(out) == contents
-}
-
-fn refuse_to_replace(out: Path?, source: Source, contents: [u8]) {
-  output = out else return
-  is_input = source.is_at(output, contents) catch e { fail Failure.write_failed("{e}") }
-  if is_input {
-    fail Failure.bad_input("the picture would replace the {source.kind} file")
-  }
-}
-
-fn draw(puzzle: Path?, out: Path?, page: fn(Frame) -> Text) {
-  source = Source("puzzle", puzzle, out)
-  bytes = read(puzzle)
-  picture = page(parse(bytes))
-  refuse_to_replace(out, source, bytes)
-  write(out, picture)
-}
-
-fn mark(puzzle: Path?, answers: Path?) {
-  [puzzle_bytes, class_bytes] = read_both(puzzle, answers)
-  write(none, remarks.report(parse(puzzle_bytes), parse_class(class_bytes)))
-}
-
-fn feedback(puzzle: Path?, answers: Path?, name: Str, out: Path?) {
-  puzzle_source = Source("puzzle", puzzle, out)
-  class_source = Source("answers", answers, out)
-  [puzzle_bytes, class_bytes] = read_both(puzzle, answers)
-  frame = parse(puzzle_bytes)
-  pupil = class_text.find(parse_class(class_bytes), name)
+fn feedback(puzzle_path: Path?, answers_path: Path?, name: Str, out: Path?) {
+  (puzzle, answers) = input.read_both(puzzle_path, answers_path, out)
+  frame = parse_puzzle(puzzle)
+  pupil = class_text.find(parse_class(answers), name)
     else fail Failure.bad_input("the answers have no pupil called \"{name}\"")
-  picture = pages.feedback(frame, pupil)
-  refuse_to_replace(out, puzzle_source, puzzle_bytes)
-  refuse_to_replace(out, class_source, class_bytes)
-  write(out, picture)
+  output.write_picture(out, pages.feedback(frame, pupil), made_from: [take puzzle, take answers])
 }
 
 // The file begins with a comment that says how to make it again.
@@ -181,13 +107,13 @@ fn new_puzzle(options: New) -> Text {
 
 fn run(command: Command) {
   match command {
-    :new(options) => write(options.out?.path(), new_puzzle(options))
-    :solve(puzzle) => write(none, answer.report(parse(read(puzzle.path()))))
-    :sheet(puzzle, output) => draw(puzzle.path(), output.out?.path(), pages.sheet)
-    :key(puzzle, output) => draw(puzzle.path(), output.out?.path(), pages.key)
+    :new(options) => output.write(options.out?.path(), new_puzzle(options))
+    :solve(puzzle) => solve(puzzle.path())
+    :sheet(puzzle, options) => draw(puzzle.path(), options.out?.path(), pages.sheet)
+    :key(puzzle, options) => draw(puzzle.path(), options.out?.path(), pages.key)
     :mark(puzzle, answers) => mark(puzzle.path(), answers.path())
-    :feedback(puzzle, answers, name, output) =>
-      feedback(puzzle.path(), answers.path(), name, output.out?.path())
+    :feedback(puzzle, answers, name, options) =>
+      feedback(puzzle.path(), answers.path(), name, options.out?.path())
   }
 }
 
