@@ -2,7 +2,7 @@
 import markup
 import ./frame { Cell, Frame, Price, Slant, Square, column_name, row_name }
 import ./groups { Groups }
-import ./pose { Point, Pose }
+import ./pose { Leaning, Point, Pose }
 import ./svg { Box, Figure, Font, Pen, ink }
 
 const pole_width = 20
@@ -202,44 +202,37 @@ pub fn repaired(frame: Frame, bought: Set<Square>, redundant: Set<Square>) -> Fi
 }
 
 // Draws the frame's poles over its squares, in front of the outline of where it stood.
-fn before_outline(
-  frame: Frame,
-  leant: Pose,
-  groups: Groups,
-  colors: Colors,
-  squares: List<Html>,
-) -> Figure {
+fn over_outline(frame: Frame, leant: Leaning, colors: Colors, squares: List<Html>) -> Figure {
   // The outline shares the pole at the foot of the anchor's column, which hasn't moved.
   upright = pose.upright(frame)
-  shift = leant.joint(frame.rows, groups.anchor).minus(upright.joint(frame.rows, groups.anchor))
+  moved = leant.pose
+  anchor = leant.groups.anchor
+  shift = moved.joint(frame.rows, anchor).minus(upright.joint(frame.rows, anchor))
   outline = [(0, 0), (0, frame.columns), (frame.rows, frame.columns), (frame.rows, 0)].map(
     ((row, column)) => upright.joint(row, column).plus(shift)
   )
 
   shadow = svg.polygon("outline", outline, "#eef1f4")
   Figure {
-    bounds: Box.around(joints(leant) + outline, padding),
-    shapes: "{shadow}{squares}{poles(leant, colors)}{hinges(leant)}{names(frame, leant, colors)}",
+    bounds: Box.around(joints(moved) + outline, padding),
+    shapes: "{shadow}{squares}{poles(moved, colors)}{hinges(moved)}{names(frame, moved, colors)}",
   }
 }
 
 // The frame as it leans, with a color for each group.
-pub fn leaning(frame: Frame) -> Figure {
-  leant = pose.leaning(frame)
-  groups = Groups.of(frame, frame.braces())
+pub fn leaning(frame: Frame, leant: Leaning) -> Figure {
   braces = frame.braces().map(square => {
-    draw_square(leant, square, :given(frame.cells[square.row][square.column]))
+    draw_square(leant.pose, square, :given(frame.cells[square.row][square.column]))
   })
 
-  before_outline(frame, leant, groups, Colors.by_group(groups), braces)
+  over_outline(frame, leant, Colors.by_group(leant.groups), braces)
 }
 
 // The frame with a pupil's braces, which is leaning if it still can.
-pub fn attempted(frame: Frame, bought: [Square], unwanted: Set<Square>) -> Figure {
-  leant = pose.leaning(frame, bought)
+pub fn attempted(frame: Frame, leant: Leaning, bought: [Square], unwanted: Set<Square>) -> Figure {
   is_bought = Set.of(bought)
   squares = frame.squares().map(square => {
-    draw_square(leant, square, match frame.cells[square.row][square.column] {
+    draw_square(leant.pose, square, match frame.cells[square.row][square.column] {
       :priced(price) if unwanted.has(square) => :unwanted(price)
       :priced(price) if is_bought.has(square) => :bought(price)
       :priced(price) => :passed_over(price)
@@ -247,8 +240,7 @@ pub fn attempted(frame: Frame, bought: [Square], unwanted: Set<Square>) -> Figur
     })
   })
 
-  groups = Groups.of(frame, frame.braces() + bought)
-  before_outline(frame, leant, groups, Colors.plain(frame, ink), squares)
+  over_outline(frame, leant, Colors.plain(frame, ink), squares)
 }
 
 // One square by itself, for a legend.

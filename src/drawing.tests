@@ -145,7 +145,7 @@ test "the leaning picture is the proved pose, with each brace at its slant" (
   frame = plain.any_frame(rows, columns, seed)
   file = pages.key(frame)
   picture = shapes.figures(file)[0]
-  expect_pose(picture, shapes.tagged(picture, "circle"), frame, pose.leaning(frame))
+  expect_pose(picture, shapes.tagged(picture, "circle"), frame, pose.leaning(frame).pose)
 }
 
 // The poles, the hinges' rings and the old braces are all where the pose has them.
@@ -225,7 +225,7 @@ test "the leaning picture's names and colors follow the groups" (
 
   // Each name is by the middle of its first pole, and has the color of all its poles.
   var colors = List<Text>()
-  for (name, its_poles) in lines_of(frame, pose.leaning(frame)) {
+  for (name, its_poles) in lines_of(frame, pose.leaning(frame).pose) {
     label = try labels.first_where(each_label => each_label.words == name)
     [(x1, y1), (x2, y2)] = its_poles[0] else panic("a pole has two ends")
     expect shapes.length_squared((2 * label.x, 2 * label.y, x1 + x2, y1 + y2)) < side * side
@@ -277,7 +277,7 @@ test "a pupil's picture is the proved pose, and agrees with the line of marking"
 
   picture = shapes.figures(file)[0]
   bought = plain.offers(frame).map(((square, _)) => square).filter(square => squares.has(square))
-  leant = pose.leaning(frame, bought)
+  leant = pose.leaning(frame, bought).pose
   rings = shapes.tagged(picture, "circle").filter(ring => shapes.attribute(ring, "stroke") == ink)
   expect_pose(picture, rings, frame, leant)
 

@@ -46,8 +46,8 @@ fn with_dots(frame: Frame, links: List<Html>, colors: Colors) -> Figure {
 pub fn blank(frame: Frame) -> Figure { with_dots(frame, [], Colors.plain(frame, svg.ink)) }
 
 // The old links in the colors of their groups, and the new ones that join those groups.
-pub fn solved(frame: Frame, bought: [Square]) -> Figure {
-  colors = Colors.by_group(Groups.of(frame, frame.braces()))
+pub fn solved(frame: Frame, groups: Groups, bought: [Square]) -> Figure {
+  colors = Colors.by_group(groups)
   old_links = frame.braces().map(brace => {
     link(frame, brace, Pen { color: colors.of_row[brace.row], width: 8 }, "link")
   })

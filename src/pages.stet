@@ -98,11 +98,12 @@ fn explain_groups(edit page: Page, groups: Groups) {
 // The teacher's key, which has the leaning frame beside the repaired one.
 pub fn key(frame: Frame) -> Text {
   solved = answer.solve(frame)
+  leant = pose.leaning(frame)
   var page = Page.new("Answer key")
   left = Box { x: margin, y: page.y + 10, width: 380, height: 420 }
   right = Box { ..left, x: margin + 400, width: text_width - 400 }
   heading = if solved.stands { "It stands" } else { "How it leans" }
-  add_panel(edit page, heading, drawing.leaning(frame), left)
+  add_panel(edit page, heading, drawing.leaning(frame, leant), left)
 
   (fix_heading, bought) = match solved.repair {
     none => ("No fix is possible", List<Square>())
@@ -120,8 +121,8 @@ pub fn key(frame: Frame) -> Text {
     (:given(:blocked), "blocked"),
   ])
 
-  explain_groups(edit page, Groups.of(frame, frame.braces()))
-  add_link_map(edit page, link_map.solved(frame, bought), height: 200)
+  explain_groups(edit page, leant.groups)
+  add_link_map(edit page, link_map.solved(frame, leant.groups, bought), height: 200)
   for line in [
     "1. {solved.about_leaning()}",
     "2. {solved.about_repair(frame)}",
@@ -137,19 +138,20 @@ pub fn key(frame: Frame) -> Text {
 // The page that's handed back to a pupil.
 pub fn feedback(frame: Frame, pupil: Pupil) -> Text {
   verdict = marking.mark(frame, pupil.attempt)
+  bought = pupil.attempt.bought(frame)
+  leant = pose.leaning(frame, bought)
   var page =
     Page.new("The frame is drawn with your braces added. If it can still lean, it's shown leaning.")
   page.fitted_paragraph(remarks.line(frame, pupil.name, verdict), max_height: 200)
 
   // A long line of marking fills the page, so the warning takes its room from the picture.
   bottom = page.y + 660
-  bought = pupil.attempt.bought(frame)
-  if Groups.of(frame, frame.braces() + bought).count > pose.tilt_count {
+  if leant.groups.count > pose.tilt_count {
     page.paragraph("This frame can lean in so many ways that a loose square may look square.")
   }
 
   top = page.y + 20
-  figure = drawing.attempted(frame, bought, Set.of(verdict.unwanted()))
+  figure = drawing.attempted(frame, leant, bought, Set.of(verdict.unwanted()))
   page.add(figure.placed(Box { x: margin, y: top, width: text_width, height: bottom - top }))
   page.y = bottom + 10
 

@@ -118,27 +118,31 @@ pub fn upright(frame: Frame) -> Pose {
   }
 }
 
+// How a frame leans, and the groups that it turns in. A page works this out once, so that its
+// figures and its words agree.
+pub data Leaning { pose: Pose, groups: Groups }
+
 // `added` is the squares that a pupil has braced, besides the frame's own.
-pub fn leaning(frame: Frame, added: [Square] = []) -> Pose {
-  claim result.keeps_lengths(frame)
+pub fn leaning(frame: Frame, added: [Square] = []) -> Leaning {
+  claim result.pose.keeps_lengths(frame)
   claim every square: Square {
-    if frame.cell(square) is some(:braced(_)) { result.is_square(square) }
+    if frame.cell(square) is some(:braced(_)) { result.pose.is_square(square) }
   }
 
   claim every square in added {
-    if frame.has(square) { result.is_square(square) }
+    if frame.has(square) { result.pose.is_square(square) }
   }
 
   // A frame that can lean is really drawn leaning.
   claim is_rigid(frame, frame.braces() + added)
-    or any square: Square { frame.has(square) and not result.is_square(square) }
+    or any square: Square { frame.has(square) and not result.pose.is_square(square) }
 
   // A rigid frame isn't even tilted as a whole.
-  claim if is_rigid(frame, frame.braces() + added) { result.is_upright() }
+  claim if is_rigid(frame, frame.braces() + added) { result.pose.is_upright() }
 
   // No square is turned inside out, or pressed too thin to see.
   claim every square: Square {
-    if frame.has(square) { 3 * result.area(square) > pole_length * pole_length }
+    if frame.has(square) { 3 * result.pose.area(square) > pole_length * pole_length }
   }
 
   braces = frame.braces() + added
@@ -165,5 +169,5 @@ pub fn leaning(frame: Frame, added: [Square] = []) -> Pose {
     }
   }
 
-  pose
+  Leaning { pose, groups }
 }

@@ -10,7 +10,7 @@ fn area(pose: Pose, square: Square) -> Int {
 }
 
 test "a lone square leans to the right, on a level base" {
-  pose = leaning(parse("1"))
+  pose = leaning(parse("1")).pose
   expect pose.joint(1, 0) == Point { x: -125, y: 300 }
   expect pose.joint(1, 1) == Point { x: 200, y: 300 }
 }
@@ -18,11 +18,11 @@ test "a lone square leans to the right, on a level base" {
 test "a frame is upright just when it's rigid" (rows: SmallSide, columns: SmallSide, seed: Int) {
   frame = model.small_frame(rows, columns, seed)
   is_stiff = model.ways_to_move(frame, model.braced_squares(frame)) == 0
-  expect (leaning(frame) == upright(frame)) == is_stiff
+  expect (leaning(frame).pose == upright(frame)) == is_stiff
 }
 
 test "no square folds flat, even with more groups than tilts" {
   frame = parse(("1 ".repeat(12) + "\n").repeat(12))
-  pose = leaning(frame)
+  pose = leaning(frame).pose
   expect frame.squares().all(square => 3 * area(pose, square) > pole_length * pole_length)
 }
