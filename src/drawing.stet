@@ -2,7 +2,7 @@
 import markup
 import ./frame { Cell, Frame, Price, Slant, Square, column_name, row_name }
 import ./groups { Groups }
-import ./pose { Leaning, Point, Pose }
+import ./pose { Leaning, Point, Pose, Tilt }
 import ./svg { Box, Figure, Font, Pen, ink }
 
 const pole_width = 20
@@ -22,16 +22,19 @@ const unwanted_pen = Pen { color: "#a3261c", width: 30, dashes: "1 45" }
 const name_gap = 120
 const padding = 220
 
-// The group that's held still is drawn in ink, and the others take these colors in turn.
-const moving_colors: List<Text> = [
-  "#d1372c", "#1769c9", "#8e44ad", "#d97a00", "#0b8f94", "#d6409f", "#7a8500",
-]
-
-pub const color_count = 1 + moving_colors.size
-
-fn group_color(group: Size) -> Str {
-  if group == 0 { ink } else { moving_colors[(group - 1) % moving_colors.size] }
+// A group's color goes with its tilt, so the two run out together. Ink is for the one held still.
+table tilt_color(tilt: Tilt) -> Str {
+  :level    => ink
+  :right_23 => "#d1372c"
+  :left_16  => "#1769c9"
+  :right_37 => "#8e44ad"
+  :left_31  => "#d97a00"
+  :right_14 => "#0b8f94"
+  :left_23  => "#d6409f"
+  :right_31 => "#7a8500"
 }
+
+fn group_color(group: Size) -> Str { tilt_color(pose.tilt_of(group)) }
 
 // How a square is shown. The worksheet has only the given cells. A pupil's brace is unwanted if
 // it's wasted, or should be dropped or swapped.

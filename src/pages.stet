@@ -2,10 +2,9 @@
 import ./answer
 import ./drawing { Look }
 import ./frame { Frame, Square }
-import ./groups { Groups }
 import ./link_map
 import ./marking
-import ./pose { Point }
+import ./pose { Leaning, Point }
 import ./pupil { Pupil }
 import ./remarks
 import ./svg { Box, Figure, Font, Page, Pen, margin, page_width }
@@ -84,13 +83,13 @@ fn add_panel(edit page: Page, heading: Str, figure: Figure, space: Box) {
   page.add(figure.placed(Box { ..space, y: space.y + 34, height: space.height - 34 }))
 }
 
-fn explain_groups(edit page: Page, groups: Groups) {
+fn explain_groups(edit page: Page, leant: Leaning) {
   page.paragraph(
     "Each brace links its row to its column. Linked rows and columns can only turn together, and each such group has a color here and in the first picture. The frame is rigid when they are all one group. New links are dotted."
   )
-  if groups.count > drawing.color_count {
+  if leant.has_lookalikes() {
     page.paragraph(
-      "There are {groups.count} groups but only {drawing.color_count} colors, so some groups look alike, and a loose square may look square. Go by the solid links."
+      "There are {leant.groups.count} groups but only {pose.tilt_count} colors, so some groups look alike, and a loose square may look square. Go by the solid links."
     )
   }
 }
@@ -121,7 +120,7 @@ pub fn key(frame: Frame) -> Text {
     (:given(:blocked), "blocked"),
   ])
 
-  explain_groups(edit page, leant.groups)
+  explain_groups(edit page, leant)
   add_link_map(edit page, link_map.solved(frame, leant.groups, bought), height: 200)
   for line in [
     "1. {solved.about_leaning()}",
@@ -146,7 +145,7 @@ pub fn feedback(frame: Frame, pupil: Pupil) -> Text {
 
   // A long line of marking fills the page, so the warning takes its room from the picture.
   bottom = page.y + 660
-  if leant.groups.count > pose.tilt_count {
+  if leant.has_lookalikes() {
     page.paragraph("This frame can lean in so many ways that a loose square may look square.")
   }
 

@@ -12,21 +12,21 @@ import ./links { is_rigid }
 pub const pole_length = 325
 
 // A clockwise turn, as the place where it takes the right end of a level pole.
-table Tilt | run: Int | drop: Int {
-  level    | 325      | 0
-  right_23 | 300      | 125
-  left_16  | 312      | -91
-  right_37 | 260      | 195
-  left_31  | 280      | -165
-  right_14 | 315      | 80
-  left_23  | 300      | -125
-  right_31 | 280      | 165
+pub table Tilt | run: Int | drop: Int {
+  level        | 325      | 0
+  right_23     | 300      | 125
+  left_16      | 312      | -91
+  right_37     | 260      | 195
+  left_31      | 280      | -165
+  right_14     | 315      | 80
+  left_23      | 300      | -125
+  right_31     | 280      | 165
 }
 
 pub const tilt_count = Tilt.all.size
 
 // Groups take the tilts in turn. Only group 0 is level, so every other group moves against it.
-fn tilt_of(group: Size) -> Tilt {
+pub fn tilt_of(group: Size) -> Tilt {
   claim (result == :level) == (group == 0)
 
   if group == 0 { :level } else { Tilt.all[1 + (group - 1) % (Tilt.all.size - 1)] }
@@ -121,6 +121,9 @@ pub fn upright(frame: Frame) -> Pose {
 // How a frame leans, and the groups that it turns in. A page works this out once, so that its
 // figures and its words agree.
 pub data Leaning { pose: Pose, groups: Groups }
+
+// Some groups share a tilt, and so a color. A loose square between two of them is drawn square.
+pub fn Leaning.has_lookalikes(self) -> Bool { @groups.count > tilt_count }
 
 // `added` is the squares that a pupil has braced, besides the frame's own.
 pub fn leaning(frame: Frame, added: [Square] = []) -> Leaning {
