@@ -45,6 +45,23 @@ pub type Look =
   | unwanted(Price)
   | passed_over(Price)
 
+// The squares that a figure picks out. An unwanted square is also among the bought ones.
+pub data Highlights {
+  bought: Set<Square>,
+  unwanted: Set<Square> = Set(),
+  redundant: Set<Square> = Set(),
+}
+
+fn Highlights.look_of(self, frame: Frame, square: Square) -> Look {
+  match frame.cells[square.row][square.column] {
+    :braced(slant) if @redundant.has(square) => :redundant(slant)
+    :priced(price) if @unwanted.has(square) => :unwanted(price)
+    :priced(price) if @bought.has(square) => :bought(price)
+    :priced(price) => :passed_over(price)
+    cell => :given(cell)
+  }
+}
+
 // The corners of a square, clockwise from the top left.
 fn corners(pose: Pose, square: Square) -> [Point; 4] {
   Square { row, column } = square
@@ -195,13 +212,8 @@ pub fn puzzle(frame: Frame) -> Figure {
 }
 
 // The upright frame, with the new braces added and the redundant ones marked.
-pub fn repaired(frame: Frame, bought: Set<Square>, redundant: Set<Square>) -> Figure {
-  standing(frame, square => match frame.cells[square.row][square.column] {
-    :braced(slant) if redundant.has(square) => :redundant(slant)
-    :priced(price) if bought.has(square) => :bought(price)
-    :priced(price) => :passed_over(price)
-    cell => :given(cell)
-  })
+pub fn repaired(frame: Frame, highlights: Highlights) -> Figure {
+  standing(frame, square => highlights.look_of(frame, square))
 }
 
 // Draws the frame's poles over its squares, in front of the outline of where it stood.
@@ -232,15 +244,9 @@ pub fn leaning(frame: Frame, leant: Leaning) -> Figure {
 }
 
 // The frame with a pupil's braces, which is leaning if it still can.
-pub fn attempted(frame: Frame, leant: Leaning, bought: [Square], unwanted: Set<Square>) -> Figure {
-  is_bought = Set.of(bought)
+pub fn attempted(frame: Frame, leant: Leaning, highlights: Highlights) -> Figure {
   squares = frame.squares().map(square => {
-    draw_square(leant.pose, square, match frame.cells[square.row][square.column] {
-      :priced(price) if unwanted.has(square) => :unwanted(price)
-      :priced(price) if is_bought.has(square) => :bought(price)
-      :priced(price) => :passed_over(price)
-      cell => :given(cell)
-    })
+    draw_square(leant.pose, square, highlights.look_of(frame, square))
   })
 
   over_outline(frame, leant, Colors.plain(frame, ink), squares)

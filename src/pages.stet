@@ -1,6 +1,6 @@
 // Lays out the printed pages.
 import ./answer
-import ./drawing { Look }
+import ./drawing { Highlights, Look }
 import ./frame { Frame, Square }
 import ./link_map
 import ./marking
@@ -110,8 +110,8 @@ pub fn key(frame: Frame) -> Text {
     some(repair) => ("The cheapest fix", copy repair.squares)
   }
 
-  fixed = drawing.repaired(frame, Set.of(bought), Set.of(solved.redundancy.redundant))
-  add_panel(edit page, fix_heading, fixed, right)
+  highlights = Highlights { bought: Set.of(bought), redundant: Set.of(solved.redundancy.redundant) }
+  add_panel(edit page, fix_heading, drawing.repaired(frame, highlights), right)
   page.y = left.y + left.height + 6
   add_legend(edit page, [
     (:given(:braced(:rising)), "old brace"),
@@ -150,7 +150,8 @@ pub fn feedback(frame: Frame, pupil: Pupil) -> Text {
   }
 
   top = page.y + 20
-  figure = drawing.attempted(frame, leant, bought, Set.of(verdict.unwanted()))
+  highlights = Highlights { bought: Set.of(bought), unwanted: Set.of(verdict.unwanted()) }
+  figure = drawing.attempted(frame, leant, highlights)
   page.add(figure.placed(Box { x: margin, y: top, width: text_width, height: bottom - top }))
   page.y = bottom + 10
 
