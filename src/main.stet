@@ -6,7 +6,7 @@ import ./answer
 import ./class_text
 import ./failure { Failure }
 import ./frame { Frame, Side }
-import ./input { Input }
+import ./input
 import ./maker { Percent, Recipe }
 import ./output
 import ./pages
@@ -50,34 +50,35 @@ Command is cli.Cli
 New is cli.Cli { out as "-o --out FILE" }
 Output is cli.Cli { out as "-o --out FILE" }
 
-fn parse_puzzle(puzzle: Input) -> Frame {
-  puzzle_text.parse(puzzle.text()) catch problem { fail Failure.bad_input(problem.message()) }
+fn parse_puzzle(bytes: [u8]) -> Frame {
+  // Only a comment may hold anything but ASCII, so its encoding doesn't matter.
+  puzzle_text.parse(bytes.utf8_lossy()) catch problem { fail Failure.bad_input(problem.message()) }
 }
 
-fn parse_class(answers: Input) -> List<Pupil> {
-  class_text.parse(answers.text()) catch problem { fail Failure.bad_input(problem.message()) }
+fn parse_class(bytes: [u8]) -> List<Pupil> {
+  class_text.parse(bytes.utf8_lossy()) catch problem { fail Failure.bad_input(problem.message()) }
 }
 
 fn solve(puzzle_path: Path?) {
-  frame = parse_puzzle(input.read_puzzle(puzzle_path, out: none))
+  frame = parse_puzzle(input.read_bytes(puzzle_path))
   output.write(none, answer.report(frame))
 }
 
 fn draw(puzzle_path: Path?, out: Path?, page: fn(Frame) -> Text) {
   puzzle = input.read_puzzle(puzzle_path, out)
-  picture = page(parse_puzzle(puzzle))
+  picture = page(parse_puzzle(puzzle.bytes))
   output.write_picture(out, picture, made_from: [take puzzle])
 }
 
 fn mark(puzzle_path: Path?, answers_path: Path?) {
-  (puzzle, answers) = input.read_both(puzzle_path, answers_path, out: none)
+  (puzzle, answers) = input.read_bytes_of_both(puzzle_path, answers_path)
   output.write(none, remarks.report(parse_puzzle(puzzle), parse_class(answers)))
 }
 
 fn feedback(puzzle_path: Path?, answers_path: Path?, name: Str, out: Path?) {
   (puzzle, answers) = input.read_both(puzzle_path, answers_path, out)
-  frame = parse_puzzle(puzzle)
-  pupil = class_text.find(parse_class(answers), name)
+  frame = parse_puzzle(puzzle.bytes)
+  pupil = class_text.find(parse_class(answers.bytes), name)
     else fail Failure.bad_input("the answers have no pupil called \"{name}\"")
   output.write_picture(out, pages.feedback(frame, pupil), made_from: [take puzzle, take answers])
 }

@@ -59,3 +59,8 @@ for out in class.txt soft_class.txt hard_class.txt; do
     cmp class.txt kept_class.txt
   done
 done
+
+# If neither file can be read, mark stops at the first, but feedback looks both up before it reads.
+ln -s loop.txt loop.txt
+"$PROGRAM" mark lost.txt loop.txt 2>&1 | grep -q '"lost.txt"'
+"$PROGRAM" feedback lost.txt loop.txt Ben 2>&1 | grep -q '"loop.txt"'
