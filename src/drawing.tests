@@ -1,4 +1,5 @@
 // These read the frames back out of the finished pages, so they cover what pages.stet passes in.
+import ./lettering
 import ./model
 import ./pages
 import ./plain { Columns, Rows }
@@ -273,7 +274,7 @@ test "a pupil's picture is the proved pose, and agrees with the line of marking"
   squares = plain_marking.any_squares(frame, seed)
   file = feedback_on(frame, squares)
   remark = plain_marking.remark(frame, squares)
-  expect shapes.texts(file).join(" ").contains("Al: {remark}")
+  expect lettering.sentences(file).contains("Al: {remark}")
 
   picture = shapes.figures(file)[0]
   bought = plain.offers(frame).map(((square, _)) => square).filter(square => squares.has(square))

@@ -42,34 +42,56 @@ fn width(escaped: Str) -> F64 {
 
 fn number(text: Str) -> F64 { text.to_float() else panic("{text} isn't a number") }
 
-// A line of words, in the page's units.
-pub data Line { words: Text, size: F64, left: F64, right: F64, baseline: F64 }
+// How a fitted paragraph is scaled, and about which point.
+data Scaling { factor: F64 = 1.0, x: F64 = 0.0, y: F64 = 0.0 }
+
+fn scaling_of(group: Str) -> Scaling {
+  transform = shapes.attribute(group, "transform")
+  parts = transform.replace("(", " ").replace(")", "")
+  [_, x, y, _, factor, ..] = parts.split_text(" ") else panic("{transform} is too short")
+  expect transform == "translate({x} {y}) scale({factor}) translate(-{x} -{y})"
+  Scaling { factor: number(factor), x: number(x), y: number(y) }
+}
+
+// A line of words, in the page's units. It's fitted if it's in a paragraph that may be scaled.
+pub data Line { words: Text, size: F64, left: F64, right: F64, baseline: F64, is_fitted: Bool }
 
 // Every line that isn't part of a figure.
 pub fn lines(file: Str) -> List<Line> {
-  var found = List<Line>(), depth = 0, scale = 1.0, origin = (0.0, 0.0)
+  var found = List<Line>(), depth = 0
+  var fitting: Scaling? = none
   for element in file.lines() {
     depth += element.count("<svg ") - element.count("</svg>")
-    if element == "</g>" { scale = 1.0 }
-    if element.starts_with("<g ") {
-      transform = shapes.attribute(element, "transform").replace("(", " ").replace(")", "")
-      ["translate", x, y, "scale", factor, "translate", _, _] =
-        transform.split_text(" ") else panic("{transform} isn't a scaling about a point")
-      origin = (number(x), number(y))
-      scale = number(factor)
-    }
-
+    if element.starts_with("<g ") { fitting = scaling_of(element) }
+    if element == "</g>" { fitting = none }
     if depth > 1 or not element.starts_with("<text ") { continue }
+
+    Scaling { factor, x, y } = (fitting else Scaling {})
     label = shapes.labels(element)[0]
-    size = scale * number(shapes.attribute(element, "font-size"))
-    left = origin.0 + scale * (F64(label.x) - origin.0)
-    baseline = origin.1 + scale * (F64(label.y) - origin.1)
+    size = factor * number(shapes.attribute(element, "font-size"))
+    left = x + factor * (F64(label.x) - x)
+    baseline = y + factor * (F64(label.y) - y)
 
     // A bold letter is at most about a quarter wider.
     weight = if shapes.attribute(element, "font-weight") == "bold" { 1.26 } else { 1.0 }
     right = left + size * weight * width(label.words)
-    found.push(Line { words: label.words, size, left, right, baseline })
+    found.push(Line {
+      words: label.words,
+      size,
+      left,
+      right,
+      baseline,
+      is_fitted: fitting is not none,
+    })
   }
 
   found
 }
+
+// The sentences that were wrapped to make these lines.
+pub fn unwrapped(wrapped: [Line]) -> Text { wrapped.map(line => copy line.words).join(" ") }
+
+pub fn sentences(file: Str) -> Text { unwrapped(lines(file)) }
+
+// These words have a line to themselves.
+pub fn has_line(file: Str, words: Str) -> Bool { lines(file).any(line => line.words == words) }

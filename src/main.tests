@@ -2,8 +2,8 @@
 import sim
 import tasks
 import server/scenarios { CommandResult, read_file, run_command, start_command, write_file }
+import ./lettering
 import ./model
-import ./shapes
 
 const shed = "/ / 4\n/ \\ x\n3 1 2\n"
 
@@ -140,7 +140,7 @@ test "names that differ in their capitals are different pupils" with scenarios {
   with_tool(() => {
     expect run_command("mark shed.txt -", input: class)
       == CommandResult { stdout: "Al: right, for 3.\n{remark}\n1 of 2 right.\n" }
-    expect shapes.texts(run_command("feedback shed.txt - al", input: class).stdout).has(remark)
+    expect lettering.has_line(run_command("feedback shed.txt - al", input: class).stdout, remark)
     expect run_command("feedback shed.txt - AL", input: class)
       == refusal("the answers have no pupil called \"AL\"")
   })
@@ -192,8 +192,10 @@ test "a mistake in the answers gives its line, and marks nobody" with scenarios 
 
 test "the worksheet says how to name a square, and mark refuses the other way" with scenarios {
   with_tool(() => {
-    expect shapes.texts(run_command("sheet shed.txt").stdout)
-      .has("Name a square by its letter and then its number, such as A1.")
+    expect lettering.has_line(
+      run_command("sheet shed.txt").stdout,
+      "Name a square by its letter and then its number, such as A1.",
+    )
     expect run_command("mark shed.txt -", input: "Al: B3 C3\nBo: 3B\n") == refusal(
       "line 2 of the answers: word 1 after the colon isn't a square such as B3, or `impossible` alone"
     )
@@ -205,7 +207,7 @@ test "feedback draws the page of the pupil who's named, and of nobody else" with
   name = each("Zo\u{eb}", "Zoe\u{308}")
   with_tool(() => {
     page = run_command("feedback shed.txt - {name}", input: class).stdout
-    expect shapes.texts(page).has("Zo\u{eb}: right, for 3.") and not page.contains("Alf")
+    expect lettering.has_line(page, "Zo\u{eb}: right, for 3.") and not page.contains("Alf")
     expect run_command("feedback shed.txt - Al -o al.svg", input: class)
       == refusal("the answers have no pupil called \"Al\"")
     expect read_file("al.svg") is none
@@ -224,7 +226,7 @@ test "a pupil's page warns of more than eight groups" with scenarios {
   with_tool(() => {
     expect run_command("new --seed 7 --missing 10 -o loose.txt") == CommandResult {}
     drawn = run_command("feedback loose.txt - Al", input: "Al: {squares}")
-    expect drawn.exit_code == 0 and shapes.texts(drawn.stdout).has(warning) == warns
+    expect drawn.exit_code == 0 and lettering.has_line(drawn.stdout, warning) == warns
   })
 }
 

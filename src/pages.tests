@@ -35,7 +35,7 @@ test "every worksheet shows a square's name that mark can read" (
 ) {
   set_time_limit(120s)
   frame = plain.any_frame(rows, columns, seed)
-  words = all_words(sheet(frame))
+  words = lettering.sentences(sheet(frame))
   (_, rest) = words.cut_text("Name a square by its letter and then its number, such as ")
   example = (rest else panic("it names no square")).cut('.').0
   expect class_text.parse("Al: {example}")[0].attempt is :brace(places)
@@ -50,12 +50,12 @@ test "the key's pictures show the answer" {
   expect shapes.elements(fix, "redundant brace").size == 4
   expect shapes.elements(file, "link").size == 4
   expect shapes.segments(file, "new link") == [(750, 0, 450, 300), (750, 0, 750, 300)]
-  expect shapes.texts(file).has("2. The cheapest repair costs 3: brace B3 for 1 and C3 for 2.")
+  expect lettering.has_line(file, "2. The cheapest repair costs 3: brace B3 for 1 and C3 for 2.")
 }
 
-expect shapes.texts(key(parse("/"))).has(each("It stands", "No fix is needed"))
-expect shapes.texts(key(parse("/ x"))).has(each("How it leans", "No fix is possible"))
-expect shapes.texts(key(parse("/ 1"))).has(each("How it leans", "The cheapest fix"))
+expect lettering.has_line(key(parse("/")), each("It stands", "No fix is needed"))
+expect lettering.has_line(key(parse("/ x")), each("How it leans", "No fix is possible"))
+expect lettering.has_line(key(parse("/ 1")), each("How it leans", "The cheapest fix"))
 
 fn expect_nothing_stretched(file: Str, frame: Frame, kinds_of_brace: [Str]) {
   Frame { rows, columns, .. } = frame
@@ -105,12 +105,12 @@ test "the key has the whole answer in words, on its page" (
   set_time_limit(120s)
   frame = plain.any_frame(rows, columns, seed)
   file = key(frame)
-  lines = shapes.labels(try file.split_text("</svg>").last_items(2).first())
+  lines = lettering.lines(try file.split_text("</svg>").last_items(2).first())
   said = answer.report(frame)
   [leaning, fix, spare] = said.lines() else panic("it isn't three lines")
-  expect lines.map(line => copy line.words).join(" ") == "1. {leaning} 2. {fix} 3. {spare}"
-  for at in 1..lines.size { expect lines[at - 1].y + 17 <= lines[at].y }
-  expect lines[lines.size - 1].y < shapes.view(file).3
+  expect lettering.unwrapped(lines) == "1. {leaning} 2. {fix} 3. {spare}"
+  for at in 1..lines.size { expect lines[at - 1].baseline + 17.0 <= lines[at].baseline }
+  expect lines[lines.size - 1].baseline < F64(shapes.view(file).3)
 
   headings = match plain.repair(frame) {
     none => ["How it leans", "No fix is possible"]
@@ -118,8 +118,7 @@ test "the key has the whole answer in words, on its page" (
     some(_) => ["How it leans", "The cheapest fix"]
   }
 
-  words = shapes.texts(file)
-  expect headings.all(heading => words.has(heading))
+  expect headings.all(heading => lettering.has_line(file, heading))
 }
 
 test "no joint, dot or name is cut off a figure" (rows: Rows, columns: Columns, seed: Int) {
@@ -146,19 +145,17 @@ test "a pupil's page is A4, and the whole line of marking fits above the picture
   file = feedback(frame, Pupil { ..pupil_with([]), name })
   expect file.contains(`width="210mm" height="297mm"`)
 
-  paragraph = (try file.cut_text("<g ").1).cut_text("</g>").0
-  lines = shapes.labels(paragraph)
-  expect shapes.texts(paragraph).join(" ") == "{name}: {plain_marking.remark(frame, [])}"
+  lines = lettering.lines(file).filter(line => line.is_fitted)
+  expect lettering.unwrapped(lines) == "{name}: {plain_marking.remark(frame, [])}"
 
-  transform = try paragraph.strip_prefix(`transform="translate(50 124) scale(`)
-  scale = try transform.cut_text(") translate(-50 -124)").0.to_float()
+  // However small it's set, it begins one line below the page's heading.
+  expect (lines[0].baseline - (124.0 + 24.0 * lines[0].size / 17.0)).abs() < 1e-9
   (_, picture_top) = shapes.point(" " + shapes.figures(file)[0], "x", "y")
   for line in lines {
-    expect F64(line.y - 124) * scale < F64(picture_top - 124)
-    expect F64(line.words.size * 9) * scale < 740.0
+    expect line.baseline < F64(picture_top)
+    expect line.left == 50.0 and line.right < 790.0
+    if frame.rows <= 40 and name == "Al" { expect line.size == 17.0 }
   }
-
-  if frame.rows <= 40 and name == "Al" { expect scale == 1.0 }
 }
 
 fn expect_within_margins(file: Str) {
@@ -169,14 +166,12 @@ fn expect_within_margins(file: Str) {
   }
 }
 
-fn all_words(file: Str) -> Text { lettering.lines(file).map(line => copy line.words).join(" ") }
-
 test "a long name in capitals stays within the margins" {
   team = "MOHAMMED AHMED, HANNAH MORGAN, GEORGE WOODWARD AND GEMMA CHAMBERS"
   name = each(team, "W".repeat(65))
   pupil = pupil_with([Square { row: 2, column: 1 }, Square { row: 2, column: 2 }])
   file = feedback(parse("/ / 4\n/ \\ x\n3 1 2"), Pupil { ..pupil, name })
-  expect all_words(file).contains("{name}: right, for 3.")
+  expect lettering.sentences(file).contains("{name}: right, for 3.")
   expect_within_margins(file)
 }
 
@@ -227,6 +222,8 @@ test "the key stays within its right margin, even with columns such as AWM" {
 
 test "a name can't break a pupil's page" {
   file = feedback(parse("/"), Pupil { ..pupil_with([]), name: "<Al> & \u{1}" })
+
+  // This reads the markup itself, to see how the name is escaped.
   expect shapes.texts(file).has("&lt;Al&gt; &amp; \u{fffd}: right, for 0.")
 }
 
@@ -234,7 +231,7 @@ const caution = "so some groups look alike, and a loose square may look square"
 
 test "the key of a bare frame says that it has run out of colors" {
   file = key(parse("1 1 1 1 1\n".repeat(4)))
-  expect shapes.texts(file).join(" ").contains("There are 9 groups but only 8 colors, {caution}.")
+  expect lettering.sentences(file).contains("There are 9 groups but only 8 colors, {caution}.")
 }
 
 fn tilt_count(picture: Str) -> Int {
@@ -251,7 +248,7 @@ test "the key warns just when unlinked lines look alike" (rows: Rows, columns: C
   groups = plain.ways_to_move(frame, model.braced_squares(frame)) + 1
   picture = shapes.figures(file)[0]
   colors = Set.of(shapes.labels(picture).map(label => copy label.color))
-  words = shapes.texts(file).join(" ")
+  words = lettering.sentences(file)
   if min(colors.size, tilt_count(picture)) < groups {
     expect words.contains("There are {groups} groups but only {colors.size} colors, {caution}.")
   } else {
@@ -270,8 +267,8 @@ test "a pupil is warned just when groups share a tilt" (rows: Rows, columns: Col
 
   file = feedback(frame, pupil)
   groups = plain.ways_to_move(built, model.braced_squares(built)) + 1
-  warns = shapes.texts(file)
-    .has("This frame can lean in so many ways that a loose square may look square.")
+  warning = "This frame can lean in so many ways that a loose square may look square."
+  warns = lettering.has_line(file, warning)
   expect warns == (groups > 8)
   expect warns == (tilt_count(shapes.figures(file)[0]) < groups)
 }
