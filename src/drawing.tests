@@ -5,7 +5,7 @@ import ./pages
 import ./plain { Columns, Rows }
 import ./plain_marking
 import ./pupil { Place, Pupil }
-import ./shapes
+import ./shapes { Segment }
 
 const side = 325
 
@@ -29,7 +29,7 @@ fn marks(figure: Str) -> List<Mark> {
 
   for line in shapes.tagged(figure, "line") {
     kind = shapes.attribute(line, "class")
-    [(x1, y1), (x2, y2)] = shapes.ends(line) else panic("a line has two ends")
+    ((x1, y1), (x2, y2)) = shapes.segment(line)
     if kind == "sign" {
       found.push(mark_at((x1, y1), "sign"))
     } else if kind != "pole" {
@@ -69,15 +69,15 @@ fn marks_for(frame: Frame, bought: [Square], redundant: [Square]) -> List<Mark> 
 }
 
 fn expect_upright_poles(figure: Str, frame: Frame) {
-  var wanted = List<List<(Int, Int)>>()
+  var wanted = List<Segment>()
   for y in 0..=frame.rows * side by side {
     for x in 0..=frame.columns * side by side {
-      if y > 0 { wanted.push([(x, y - side), (x, y)]) }
-      if x > 0 { wanted.push([(x - side, y), (x, y)]) }
+      if y > 0 { wanted.push(((x, y - side), (x, y))) }
+      if x > 0 { wanted.push(((x - side, y), (x, y))) }
     }
   }
 
-  expect shapes.elements(figure, "pole").map(shapes.ends).sorted() == wanted.sorted()
+  expect shapes.segments(figure, "pole").sorted() == wanted.sorted()
 }
 
 test "the worksheet shows each square as it's given, and no more" (
@@ -152,7 +152,7 @@ test "the leaning picture is the proved pose, with each brace at its slant" (
 // The poles, the hinges' rings and the old braces are all where the pose has them.
 fn expect_pose(picture: Str, rings: [Str], frame: Frame, leant: Pose) {
   Frame { rows, columns, .. } = frame
-  var wanted = List<List<(Int, Int)>>(), hinges = List<(Int, Int)>()
+  var wanted = List<Segment>(), hinges = List<(Int, Int)>()
   for row in 0..=rows {
     for column in 0..=columns {
       hinges.push(joint(leant, row, column))
@@ -166,7 +166,7 @@ fn expect_pose(picture: Str, rings: [Str], frame: Frame, leant: Pose) {
     }
   }
 
-  expect shapes.elements(picture, "pole").map(shapes.ends).sorted() == wanted.sorted()
+  expect shapes.segments(picture, "pole").sorted() == wanted.sorted()
   expect rings.map(ring => shapes.point(ring, "cx", "cy")) == hinges
 
   diagonals = model.braced_squares(frame).map(square => {
@@ -178,19 +178,19 @@ fn expect_pose(picture: Str, rings: [Str], frame: Frame, leant: Pose) {
     }
   })
 
-  expect shapes.elements(picture, "brace").map(shapes.ends) == diagonals
+  expect shapes.segments(picture, "brace") == diagonals
 }
 
 fn joint(leant: Pose, row: Int, column: Int) -> (Int, Int) {
   (leant.side[row].x + leant.top[column].x, leant.side[row].y + leant.top[column].y)
 }
 
-fn between(leant: Pose, from: (Int, Int), to: (Int, Int)) -> List<(Int, Int)> {
-  [joint(leant, from.0, from.1), joint(leant, to.0, to.1)].sorted()
+fn between(leant: Pose, from: (Int, Int), to: (Int, Int)) -> Segment {
+  (joint(leant, from.0, from.1), joint(leant, to.0, to.1))
 }
 
 // The name of each row and then each column, with its poles from the frame's edge inward.
-fn lines_of(frame: Frame, leant: Pose) -> List<(Text, List<List<(Int, Int)>>)> {
+fn lines_of(frame: Frame, leant: Pose) -> List<(Text, List<Segment>)> {
   of_rows = List.filled_by(
     frame.rows,
     row => (
@@ -219,7 +219,7 @@ test "the leaning picture's names and colors follow the groups" (
   picture = shapes.figures(file)[0]
   stroke_of = Map.of(
     shapes.elements(picture, "pole"),
-    pole => (shapes.ends(pole), "{shapes.attribute(pole, "stroke")}"),
+    pole => (shapes.segment(pole), "{shapes.attribute(pole, "stroke")}"),
   )
   labels = shapes.labels(picture)
   expect labels.size == rows + columns
@@ -228,8 +228,8 @@ test "the leaning picture's names and colors follow the groups" (
   var colors = List<Text>()
   for (name, its_poles) in lines_of(frame, pose.leaning(frame).pose) {
     label = try labels.first_where(each_label => each_label.words == name)
-    [(x1, y1), (x2, y2)] = its_poles[0] else panic("a pole has two ends")
-    expect shapes.length_squared((2 * label.x, 2 * label.y, x1 + x2, y1 + y2)) < side * side
+    ((x1, y1), (x2, y2)) = its_poles[0]
+    expect shapes.length_squared(((2 * label.x, 2 * label.y), (x1 + x2, y1 + y2))) < side * side
     expect its_poles.all(pole => stroke_of[pole] == label.color)
 
     // The group in ink is the one that's held still.
@@ -287,7 +287,7 @@ test "a pupil's picture is the proved pose, and agrees with the line of marking"
     wanted = bought.filter(square => blamed_names.has(plain.name(square)) == is_blamed)
     drawn = shapes.elements(picture, kind)
     expect drawn.all(line => shapes.is_dashed(line) == is_blamed)
-    expect drawn.map(shapes.ends)
+    expect drawn.map(shapes.segment)
       == wanted.map(it => between(leant, (it.row + 1, it.column), (it.row, it.column + 1)))
   }
 

@@ -2,7 +2,7 @@
 import ./model
 import ./pages
 import ./plain { Columns, Rows }
-import ./shapes
+import ./shapes { Segment }
 
 data Dot { name: Text, center: (Int, Int), color: Text }
 
@@ -26,8 +26,8 @@ fn read_dots(map: Str, frame: Frame) -> List<Dot> {
   dots
 }
 
-fn ends_for(frame: Frame, dots: [Dot], square: Square) -> List<(Int, Int)> {
-  [dots[square.row].center, dots[frame.rows + square.column].center].sorted()
+fn segment_for(frame: Frame, dots: [Dot], square: Square) -> Segment {
+  (dots[square.row].center, dots[frame.rows + square.column].center)
 }
 
 test "the worksheet's dots give no link or group away" (rows: Rows, columns: Columns, seed: Int) {
@@ -52,15 +52,15 @@ test "the key links each brace's row to its column" (rows: Rows, columns: Column
     == dots.map(each_dot => (copy each_dot.name, copy each_dot.color)).sorted()
 
   old_links = model.braced_squares(frame).map(brace => {
-    (ends_for(frame, dots, brace), copy dots[brace.row].color, false)
+    (segment_for(frame, dots, brace), copy dots[brace.row].color, false)
   })
 
   new_links = (plain.repair(frame) else []).map(((square, _)) => {
-    (ends_for(frame, dots, square), "{new_brace_color}", true)
+    (segment_for(frame, dots, square), "{new_brace_color}", true)
   })
 
   drawn = shapes.tagged(map, "line").map(line => {
-    (shapes.ends(line), "{shapes.attribute(line, "stroke")}", shapes.is_dashed(line))
+    (shapes.segment(line), "{shapes.attribute(line, "stroke")}", shapes.is_dashed(line))
   })
 
   expect drawn.sorted() == (old_links + new_links).sorted()

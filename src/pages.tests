@@ -24,7 +24,8 @@ test "the worksheet has a line for the pupil's name, and one for each question" 
   file = sheet(parse("/ 1"))
   labels = shapes.labels(file)
   name = try labels.first_where(label => label.words == "Name:")
-  [(left, y, right, _), _, _, _] = shapes.segments(file, "rule") else panic("it isn't four lines")
+  [((left, y), (right, _)), _, _, _] =
+    shapes.segments(file, "rule") else panic("it isn't four lines")
   expect name.x < left and right - left >= 200 and (y - name.y).abs() <= 4
 }
 
@@ -46,10 +47,10 @@ test "every worksheet shows a square's name that mark can read" (
 test "the key's pictures show the answer" {
   file = key(parse("/ / 4\n/ \\ x\n3 1 2"))
   fix = shapes.figures(file)[1]
-  expect shapes.segments(fix, "new brace") == [(325, 975, 650, 650), (650, 975, 975, 650)]
+  expect shapes.segments(fix, "new brace") == [((325, 975), (650, 650)), ((650, 975), (975, 650))]
   expect shapes.elements(fix, "redundant brace").size == 4
   expect shapes.elements(file, "link").size == 4
-  expect shapes.segments(file, "new link") == [(750, 0, 450, 300), (750, 0, 750, 300)]
+  expect shapes.segments(file, "new link") == [((750, 0), (450, 300)), ((750, 0), (750, 300))]
   expect lettering.has_line(file, "2. The cheapest repair costs 3: brace B3 for 1 and C3 for 2.")
 }
 
@@ -69,9 +70,9 @@ fn expect_nothing_stretched(file: Str, frame: Frame, kinds_of_brace: [Str]) {
   expect braces.all(brace => shapes.length_squared(brace) == 2 * 325 * 325)
 
   // The bars meet at the joints, and some are off the level just when the frame can lean.
-  ends = (poles + braces).flat_map(((x1, y1, x2, y2)) => [(x1, y1), (x2, y2)])
+  ends = (poles + braces).flat_map(((from, to)) => [from, to])
   expect Set.of(ends).size == (rows + 1) * (columns + 1)
-  expect poles.any(((x1, y1, x2, y2)) => x1 != x2 and y1 != y2)
+  expect poles.any((((x1, y1), (x2, y2))) => x1 != x2 and y1 != y2)
     == (model.ways_to_move(frame, model.braced_squares(frame)) > 0)
 }
 
@@ -236,7 +237,7 @@ test "the key of a bare frame says that it has run out of colors" {
 
 fn tilt_count(picture: Str) -> Int {
   // A quarter turn takes each upright pole to the level pole that has the same tilt.
-  Set.of(shapes.segments(picture, "pole").map(((x1, y1, x2, y2)) => {
+  Set.of(shapes.segments(picture, "pole").map((((x1, y1), (x2, y2))) => {
     if x2 - x1 > y2 - y1 { (x2 - x1, y2 - y1) } else { (y2 - y1, x1 - x2) }
   })).size
 }

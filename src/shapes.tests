@@ -54,22 +54,15 @@ pub fn labels(file: Str) -> List<Label> {
   })
 }
 
-// A line's two ends, with the lesser first, since it looks the same in either direction.
-pub fn ends(line: Str) -> List<(Int, Int)> {
-  [point(line, "x1", "y1"), point(line, "x2", "y2")].sorted()
-}
-
 pub fn is_dashed(line: Str) -> Bool { attribute(line, "stroke-dasharray") != "none" }
 
-// The two ends of each line of this kind.
-pub fn segments(file: Str, kind: Str) -> List<(Int, Int, Int, Int)> {
-  elements(file, kind).map(line => {
-    (x1, y1) = point(line, "x1", "y1")
-    (x2, y2) = point(line, "x2", "y2")
-    (x1, y1, x2, y2)
-  })
-}
+// The point that a line is drawn from, and the one that it's drawn to.
+pub type Segment = ((Int, Int), (Int, Int))
 
-pub fn length_squared(segment: (Int, Int, Int, Int)) -> Int {
-  (segment.2 - segment.0).pow(2) + (segment.3 - segment.1).pow(2)
+pub fn segment(line: Str) -> Segment { (point(line, "x1", "y1"), point(line, "x2", "y2")) }
+pub fn segments(file: Str, kind: Str) -> List<Segment> { elements(file, kind).map(segment) }
+
+pub fn length_squared(line: Segment) -> Int {
+  ((x1, y1), (x2, y2)) = line
+  (x2 - x1).pow(2) + (y2 - y1).pow(2)
 }
