@@ -3,8 +3,7 @@ import ./lettering
 import ./model
 import ./pages
 import ./plain { Columns, Rows }
-import ./plain_marking
-import ./pupil { Place, Pupil }
+import ./plain_marking { pupil_with }
 import ./shapes { Segment }
 
 const side = 325
@@ -129,7 +128,7 @@ test "a legend's words go with its samples" {
   ]
 
   // Without any color, a price tells a pupil's brace from an old one, and dashes an unwanted one.
-  expect legend(feedback_on(frame, []), size: 60) == [
+  expect legend(pages.feedback(frame, pupil_with([])), size: 60) == [
     "old brace = braced fill, solid rising brace",
     "your brace, with its price = 5, bought fill, solid rising new brace",
     "blocked = blocked fill, sign",
@@ -249,11 +248,6 @@ test "the leaning picture's names and colors follow the groups" (
   expect of_line.all(group => of_line[rows..].count(other => other == group) <= still)
 }
 
-fn feedback_on(frame: Frame, squares: [Square]) -> Text {
-  places = Set.of(squares.map(square => Place.square(square)))
-  pages.feedback(frame, Pupil { name: "Al", attempt: :brace(places) })
-}
-
 // The squares that a line of marking calls wasted, or says to drop or swap.
 fn blamed(remark: Str) -> List<Text> {
   for (opening, closing) in [("Wasted: ", "."), ("Drop ", " "), ("Swap ", " ")] {
@@ -272,7 +266,7 @@ test "a pupil's picture is the proved pose, and agrees with the line of marking"
   set_time_limit(120s)
   frame = plain.any_frame(rows, columns, seed)
   squares = plain_marking.any_squares(frame, seed)
-  file = feedback_on(frame, squares)
+  file = pages.feedback(frame, pupil_with(squares))
   remark = plain_marking.remark(frame, squares)
   expect lettering.sentences(file).contains("Al: {remark}")
 

@@ -1,5 +1,6 @@
 import ./model
 import ./plain
+import ./plain_marking { attempt_with }
 
 fn is_stiff_with(frame: Frame, added: [Square]) -> Bool {
   model.ways_to_move(frame, model.braced_squares(frame) + added) == 0
@@ -21,7 +22,7 @@ test "bars and joints bear out the mark and the advice, whatever is bought" (see
   frame = model.small_frame(3, 3, seed)
   lowest = model.lowest_cost(frame)
   for squares in every_choice(frame) {
-    verdict = mark(frame, :brace(Set.of(squares.map(square => Place.square(square)))))
+    verdict = mark(frame, attempt_with(squares))
     expect verdict.is_right() == (is_stiff_with(frame, squares) and lowest == paid(frame, squares))
     match verdict {
       :leans(_, _, none) => expect lowest is none

@@ -3,8 +3,7 @@ import ./class_text
 import ./lettering
 import ./model { SmallSide }
 import ./plain { Columns, Rows }
-import ./plain_marking
-import ./pupil { Place }
+import ./plain_marking { pupil_with }
 import ./puzzle_text { parse }
 import ./shapes
 
@@ -81,10 +80,6 @@ test "nothing is stretched in the drawn picture" (rows: SmallSide, columns: Smal
   expect_nothing_stretched(key(frame), frame, ["brace"])
 }
 
-fn pupil_with(squares: [Square]) -> Pupil {
-  Pupil { name: "Al", attempt: :brace(Set.of(squares.map(square => Place.square(square)))) }
-}
-
 test "nothing is stretched in a pupil's picture" (rows: SmallSide, columns: SmallSide, seed: Int) {
   frame = model.small_frame(rows, columns, seed)
   squares = plain_marking.any_squares(frame, seed)
@@ -143,7 +138,7 @@ test "no joint, dot or name is cut off a figure" (rows: Rows, columns: Columns, 
 test "a pupil's page is A4, and the whole line of marking fits above the picture" {
   name = each("Al", "Al".repeat(200))
   frame = parse("1\n".repeat(each(1, 40, 50, 60, 500)))
-  file = feedback(frame, Pupil { ..pupil_with([]), name })
+  file = feedback(frame, pupil_with([], name))
   expect file.contains(`width="210mm" height="297mm"`)
 
   lines = lettering.lines(file).filter(line => line.is_fitted)
@@ -170,8 +165,8 @@ fn expect_within_margins(file: Str) {
 test "a long name in capitals stays within the margins" {
   team = "MOHAMMED AHMED, HANNAH MORGAN, GEORGE WOODWARD AND GEMMA CHAMBERS"
   name = each(team, "W".repeat(65))
-  pupil = pupil_with([Square { row: 2, column: 1 }, Square { row: 2, column: 2 }])
-  file = feedback(parse("/ / 4\n/ \\ x\n3 1 2"), Pupil { ..pupil, name })
+  pupil = pupil_with([Square { row: 2, column: 1 }, Square { row: 2, column: 2 }], name)
+  file = feedback(parse("/ / 4\n/ \\ x\n3 1 2"), pupil)
   expect lettering.sentences(file).contains("{name}: right, for 3.")
   expect_within_margins(file)
 }
@@ -181,7 +176,7 @@ test "a name that's all one character stays within the margins, in long words or
   letter = lettering.alphabet[each(0..lettering.alphabet.size)]
   (length, count) = each((1, 100), (4, 40), (19, 8), (200, 1))
   name = "{"{letter}".repeat(length)} ".repeat(count) + "Li"
-  expect_within_margins(feedback(parse("/"), Pupil { ..pupil_with([]), name }))
+  expect_within_margins(feedback(parse("/"), pupil_with([], name)))
 }
 
 test "a worksheet's and a pupil's sentences are within the margins, and clear of each other" (
@@ -199,7 +194,7 @@ test "a worksheet's and a pupil's sentences are within the margins, and clear of
   }
 
   frame = plain.any_frame(rows, columns, seed)
-  pupil = Pupil { ..pupil_with(plain_marking.any_squares(frame, seed)), name }
+  pupil = pupil_with(plain_marking.any_squares(frame, seed), name)
   for file in [sheet(frame), feedback(frame, pupil)] {
     expect_within_margins(file)
     lines = lettering.lines(file).filter(line => line.left == 50.0)
@@ -211,7 +206,7 @@ test "a worksheet's and a pupil's sentences are within the margins, and clear of
 
 test "an ordinary line of marking is full size" {
   name = each("Al", "Zoë Li", "WILLIAM WOODWARD", "Mohammed Ahmed and Hannah Morgan-Chambers")
-  file = feedback(parse("1 1 1 1 1 1 1\n".repeat(6)), Pupil { ..pupil_with([]), name })
+  file = feedback(parse("1 1 1 1 1 1 1\n".repeat(6)), pupil_with([], name))
   line = try lettering.lines(file).first_where(it => it.words.starts_with("{name}: still leans"))
   expect line.size == 17.0
 }
@@ -222,7 +217,7 @@ test "the key stays within its right margin, even with columns such as AWM" {
 }
 
 test "a name can't break a pupil's page" {
-  file = feedback(parse("/"), Pupil { ..pupil_with([]), name: "<Al> & \u{1}" })
+  file = feedback(parse("/"), pupil_with([], "<Al> & \u{1}"))
 
   // This reads the markup itself, to see how the name is escaped.
   expect shapes.texts(file).has("&lt;Al&gt; &amp; \u{fffd}: right, for 0.")

@@ -3,6 +3,7 @@ import random
 import ./frame { Frame, Square }
 import ./model
 import ./plain
+import ./pupil { Attempt, Place, Pupil }
 
 // Draws an answer from a seed. Every verdict is common, and so are repeated squares.
 pub fn any_squares(frame: Frame, seed: Int) -> List<Square> {
@@ -21,6 +22,14 @@ pub fn any_squares(frame: Frame, seed: Int) -> List<Square> {
   }
 
   squares + squares.first_items(rng.below(3))
+}
+
+pub fn attempt_with(squares: [Square]) -> Attempt {
+  :brace(Set.of(squares.map(square => Place.square(square))))
+}
+
+pub fn pupil_with(squares: [Square], name: Str = "Al") -> Pupil {
+  Pupil { name, attempt: attempt_with(squares) }
 }
 
 // The frame with a brace in each of these squares that has a price.
