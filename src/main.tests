@@ -188,61 +188,147 @@ test "a pupil's page warns of more than eight groups" with scenarios {
   })
 }
 
+fn expect_first_line_makes(file: Str) {
+  expect run_command(file.lines()[0].trim_prefix("# scaffold ")) == CommandResult { stdout: file }
+}
+
 test "a new puzzle's first line makes it again" with scenarios {
   with_tool(() => {
     expect run_command("new -o made.txt") == CommandResult {}
     made = read_file("made.txt") else panic("it wasn't saved")
-    expect run_command(made.lines()[0].trim_prefix("# scaffold ")) == CommandResult { stdout: made }
+    expect_first_line_makes(made)
     expect run_command("solve made.txt").stdout.contains("The cheapest repair costs")
   })
 }
 
+// Some options of `new`, as a teacher might type them, and the file that they make.
+data Pinned { options: Text, file: Text }
+
 // Teachers have saved files like these, so a change to the maker mustn't change any of them.
-const saved_puzzles: List<Text> = [
-  """
-    # scaffold new --rows 6 --columns 7 --missing 3 --spare 1 --blocked 20 --seed 7
-    / / x 5 8 x x
-    5 5 8 2 x 8 \\
-    7 9 5 8 x / 8
-    8 x \\ 7 \\ 3 7
-    4 2 x \\ 9 9 \\
-    \\ \\ 9 5 6 8 3
+const pinned_puzzles: List<Pinned> = [
+  Pinned {
+    options: "--seed 7",
+    file: """
+      # scaffold new --rows 6 --columns 7 --missing 3 --spare 1 --blocked 20 --seed 7
+      / / x 5 8 x x
+      5 5 8 2 x 8 \\
+      7 9 5 8 x / 8
+      8 x \\ 7 \\ 3 7
+      4 2 x \\ 9 9 \\
+      \\ \\ 9 5 6 8 3
 
-    """,
-  """
-    # scaffold new --rows 3 --columns 4 --missing 0 --spare 2 --blocked 0 --seed -5
-    9 \\ \\ 8
-    \\ / 5 \\
-    / \\ 1 /
+      """,
+  },
+  Pinned {
+    options: "--rows 3 --columns 4 --missing 0 --seed -5 --spare 2 --blocked 0",
+    file: """
+      # scaffold new --rows 3 --columns 4 --missing 0 --spare 2 --blocked 0 --seed -5
+      9 \\ \\ 8
+      \\ / 5 \\
+      / \\ 1 /
 
-    """,
-  """
-    # scaffold new --rows 5 --columns 3 --missing 7 --spare 3 --blocked 50 --seed 9223372036854775807
-    3 5 7
-    3 6 8
-    9 6 7
-    x 4 2
-    x x 2
+      """,
+  },
+  Pinned {
+    options: "--rows 5 --columns 3 --missing 7 --seed 9223372036854775807 --spare 3 --blocked 50",
+    file: """
+      # scaffold new --rows 5 --columns 3 --missing 7 --spare 3 --blocked 50 --seed 9223372036854775807
+      3 5 7
+      3 6 8
+      9 6 7
+      x 4 2
+      x x 2
 
-    """,
-  """
-    # scaffold new --rows 4 --columns 9 --missing 2 --spare 4 --blocked 100 --seed 0
-    x x / x x x x \\ x
-    / / 4 x x x \\ x /
-    x x 2 \\ \\ / x x x
-    7 x x / / \\ x x x
+      """,
+  },
+  Pinned {
+    options: "--rows 4 --columns 9 --missing 2 --seed 0 --spare 4 --blocked 100",
+    file: """
+      # scaffold new --rows 4 --columns 9 --missing 2 --spare 4 --blocked 100 --seed 0
+      x x / x x x x \\ x
+      / / 4 x x x \\ x /
+      x x 2 \\ \\ / x x x
+      7 x x / / \\ x x x
 
-    """,
+      """,
+  },
+  Pinned {
+    options: "--rows 4 --columns 4 --missing 2 --seed 4 --max-price 5",
+    file: """
+      # scaffold new --rows 4 --columns 4 --missing 2 --spare 1 --blocked 20 --max-price 5 --seed 4
+      5 \\ 2 /
+      / 5 5 5
+      4 x / 4
+      5 \\ x \\
+
+      """,
+  },
+  Pinned {
+    options: "--seed 7 --max-price 7",
+    file: """
+      # scaffold new --rows 6 --columns 7 --missing 3 --spare 1 --blocked 20 --max-price 7 --seed 7
+      / / x 5 7 x x
+      5 5 7 2 x 7 \\
+      7 7 5 7 x / 7
+      7 x \\ 7 \\ 3 7
+      4 2 x \\ 7 7 \\
+      \\ \\ 7 5 6 7 3
+
+      """,
+  },
+  Pinned {
+    options: "--seed 7 --max-price 9",
+    file: """
+      # scaffold new --rows 6 --columns 7 --missing 3 --spare 1 --blocked 20 --max-price 9 --seed 7
+      / / x 5 8 x x
+      5 5 8 2 x 8 \\
+      7 9 5 8 x / 8
+      8 x \\ 7 \\ 3 7
+      4 2 x \\ 9 9 \\
+      \\ \\ 9 5 6 8 3
+
+      """,
+  },
+  Pinned {
+    options: "--rows 3 --columns 4 --missing 0 --seed 2 --max-price 2",
+    file: """
+      # scaffold new --rows 3 --columns 4 --missing 0 --spare 1 --blocked 20 --max-price 2 --seed 2
+      \\ / / \\
+      / x 2 2
+      2 \\ / x
+
+      """,
+  },
+  Pinned {
+    options: "--rows 1 --columns 5 --missing 4 --seed 3 --max-price 3",
+    file: """
+      # scaffold new --rows 1 --columns 5 --missing 4 --spare 1 --blocked 20 --max-price 3 --seed 3
+      2 3 3 \\ 3
+
+      """,
+  },
+  // E6 goes from 6 to 4, since at 5 it would tie with the squares that could stand in for it.
+  Pinned {
+    options: "--seed 7 --max-price 5",
+    file: """
+      # scaffold new --rows 6 --columns 7 --missing 3 --spare 1 --blocked 20 --max-price 5 --seed 7
+      / / x 5 5 x x
+      5 5 5 2 x 5 \\
+      5 5 5 5 x / 5
+      5 x \\ 5 \\ 3 5
+      4 2 x \\ 5 5 \\
+      \\ \\ 5 5 4 5 3
+
+      """,
+  },
 ]
 
-test "a saved puzzle's first line still makes that puzzle" with scenarios {
+test "a saved puzzle's options and its first line still make that puzzle" with scenarios {
   with_tool(() => {
-    for saved in saved_puzzles {
-      command = saved.lines()[0].trim_prefix("# scaffold ")
-      expect run_command(command) == CommandResult { stdout: saved }
+    for Pinned { options, file } in pinned_puzzles {
+      expect run_command("new {options}") == CommandResult { stdout: file }
+      expect_first_line_makes(file)
     }
-
-    expect run_command("new --seed 7") == CommandResult { stdout: saved_puzzles[0] }
   })
 }
 
@@ -282,87 +368,8 @@ test "new refuses a puzzle that can't exist" with scenarios {
   })
 }
 
-// Some options of `new`, and the files that they make. These mustn't change either.
-const capped_puzzles: List<(Text, Text)> = [
-  (
-    "--rows 4 --columns 4 --missing 2 --seed 4 --max-price 5",
-    """
-      # scaffold new --rows 4 --columns 4 --missing 2 --spare 1 --blocked 20 --max-price 5 --seed 4
-      5 \\ 2 /
-      / 5 5 5
-      4 x / 4
-      5 \\ x \\
-
-      """,
-  ),
-  (
-    "--seed 7 --max-price 7",
-    """
-      # scaffold new --rows 6 --columns 7 --missing 3 --spare 1 --blocked 20 --max-price 7 --seed 7
-      / / x 5 7 x x
-      5 5 7 2 x 7 \\
-      7 7 5 7 x / 7
-      7 x \\ 7 \\ 3 7
-      4 2 x \\ 7 7 \\
-      \\ \\ 7 5 6 7 3
-
-      """,
-  ),
-  (
-    "--seed 7 --max-price 9",
-    """
-      # scaffold new --rows 6 --columns 7 --missing 3 --spare 1 --blocked 20 --max-price 9 --seed 7
-      / / x 5 8 x x
-      5 5 8 2 x 8 \\
-      7 9 5 8 x / 8
-      8 x \\ 7 \\ 3 7
-      4 2 x \\ 9 9 \\
-      \\ \\ 9 5 6 8 3
-
-      """,
-  ),
-  (
-    "--rows 3 --columns 4 --missing 0 --seed 2 --max-price 2",
-    """
-      # scaffold new --rows 3 --columns 4 --missing 0 --spare 1 --blocked 20 --max-price 2 --seed 2
-      \\ / / \\
-      / x 2 2
-      2 \\ / x
-
-      """,
-  ),
-  (
-    "--rows 1 --columns 5 --missing 4 --seed 3 --max-price 3",
-    """
-      # scaffold new --rows 1 --columns 5 --missing 4 --spare 1 --blocked 20 --max-price 3 --seed 3
-      2 3 3 \\ 3
-
-      """,
-  ),
-  // E6 goes from 6 to 4, since at 5 it would tie with the squares that could stand in for it.
-  (
-    "--seed 7 --max-price 5",
-    """
-      # scaffold new --rows 6 --columns 7 --missing 3 --spare 1 --blocked 20 --max-price 5 --seed 7
-      / / x 5 5 x x
-      5 5 5 2 x 5 \\
-      5 5 5 5 x / 5
-      5 x \\ 5 \\ 3 5
-      4 2 x \\ 5 5 \\
-      \\ \\ 5 5 4 5 3
-
-      """,
-  ),
-]
-
-test "--max-price lowers the prices, and the first line makes the puzzle again" with scenarios {
+test "new's help has --max-price" with scenarios {
   with_tool(() => {
-    for (options, saved) in capped_puzzles {
-      expect run_command("new {options}") == CommandResult { stdout: saved }
-      command = saved.lines()[0].trim_prefix("# scaffold ")
-      expect run_command(command) == CommandResult { stdout: saved }
-    }
-
     expect run_command("new --help").stdout.contains("--max-price N")
   })
 }
