@@ -24,16 +24,12 @@ test "a puzzle follows its recipe, and has just one cheapest repair" (
 }
 
 // Any other repair lacks one of this one's squares, or has them all and more. So it's dearer if
-// blocking each of them in turn puts the cost up, and nothing is free.
+// none of them is tied, and nothing is free.
 fn expect_one_cheapest_repair(frame: Frame, missing: Int) {
   expect frame.cells.all(row => row.all(cell => cell is :braced(_) | :blocked | :priced(1..=9)))
   best = plain.repair(frame) else panic("it has no repair")
   expect best.size == missing
-  for (square, _) in best {
-    var without = copy frame
-    without.set(square, :blocked)
-    if plain.repair(without) is some(next) { expect plain.cost(next) > plain.cost(best) }
-  }
+  expect plain.tied(frame, best.map(((square, _)) => square)) == []
 }
 
 test "a printed puzzle has just one cheapest repair" (seed: Int) {

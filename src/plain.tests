@@ -90,6 +90,16 @@ pub fn repair(frame: Frame) -> List<(Square, Int)>? {
 
 pub fn cost(purchases: [(Square, Int)]) -> i128 { purchases.sum(((_, price)) => i128(price)) }
 
+// The squares of `best` that a repair at the lowest cost can do without, found by blocking each.
+pub fn tied(frame: Frame, best: [Square]) -> List<Square> {
+  lowest = cost(repair(frame) else panic("it has no repair"))
+  best.filter(square => {
+    var without = copy frame
+    without.cells[square.row][square.column] = :blocked
+    repair(without) is some(other) and cost(other) <= lowest
+  })
+}
+
 pub fn redundant(frame: Frame) -> List<Square> {
   braces = model.braced_squares(frame)
   ways = ways_to_move(frame, braces)

@@ -18,16 +18,6 @@ expect capped_text("/ / 6\n/ 8 x", 3) == "/ / 3\n/ 3 x\n"
 // B2 could stand in for any of the other three.
 expect capped_text("2 4\n5 7", 4) == "2 3\n3 4\n"
 
-// The squares of `best` that a repair at the lowest cost can do without.
-fn tied(frame: Frame, best: [Square]) -> List<Square> {
-  lowest = plain.cost(plain.repair(frame) else panic("it has no repair"))
-  best.filter(square => {
-    var without = copy frame
-    without.set(square, :blocked)
-    plain.repair(without) is some(other) and plain.cost(other) == lowest
-  })
-}
-
 fn plain_answer(frame: Frame) -> List<Square> {
   (plain.repair(frame) else panic("it has no repair")).map(((square, _)) => square)
 }
@@ -35,7 +25,9 @@ fn plain_answer(frame: Frame) -> List<Square> {
 // Cuts every price to the limit, and then takes 1 more off each square of the answer that's tied.
 fn plain_cap(frame: Frame, max_price: Int) -> Frame {
   var cut = cut_to(frame, max_price)
-  for square in tied(cut, plain_answer(frame)) { cut.set(square, :priced(cut.price(square) - 1)) }
+  for square in plain.tied(cut, plain_answer(frame)) {
+    cut.set(square, :priced(cut.price(square) - 1))
+  }
 
   cut
 }
@@ -64,7 +56,7 @@ test "a large puzzle is capped as the plain way does it, and keeps its one cheap
   capped = apply(frame, max_price)
   expect capped == plain_cap(frame, max_price)
   expect plain.offers(capped).all(((_, price)) => 1 <= price <= max_price)
-  expect tied(capped, plain_answer(frame)) == []
+  expect plain.tied(capped, plain_answer(frame)) == []
 }
 
 test "bars and joints find just one cheapest repair of a capped puzzle" (
@@ -85,7 +77,7 @@ test "bars and joints find just one cheapest repair of a capped puzzle" (
 // Tries every way to take less than `amount` off these squares in all, whichever repair then wins.
 fn can_untie_for_less(frame: Frame, squares: [Square], amount: Int) -> Bool {
   if amount == 0 { return false }
-  if tied(frame, plain_answer(frame)).is_empty() { return true }
+  if plain.tied(frame, plain_answer(frame)).is_empty() { return true }
   for at, square in squares {
     if frame.price(square) == 1 { continue }
     var lowered = copy frame
