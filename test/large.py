@@ -1,16 +1,9 @@
 #!/usr/bin/env python3
 # Runs large frames through each command, and measures the key with a real XML parser.
-import os
 import re
-import subprocess
 import xml.etree.ElementTree as tree
 
-SVG = "{http://www.w3.org/2000/svg}"
-
-
-def scaffold(command):
-    program = [os.environ["PROGRAM"], *command.split()]
-    return subprocess.run(program, check=True, stdout=subprocess.PIPE, text=True, timeout=60).stdout
+from program import SVG, scaffold
 
 
 def lengths_squared(figure, kind):

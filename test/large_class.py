@@ -1,16 +1,9 @@
 #!/usr/bin/env python3
 # Marks long answers to large frames, and a large class. The first runs would time out if every one
 # of a pupil's braces had to be tried on the whole frame.
-import os
-import subprocess
 import xml.etree.ElementTree as tree
 
-SVG = "{http://www.w3.org/2000/svg}"
-
-
-def scaffold(command, answers):
-    program = [os.environ["PROGRAM"], *command.split()]
-    return subprocess.check_output(program, input=answers, text=True, timeout=60)
+from program import SVG, scaffold
 
 
 def letters(column):
