@@ -1,9 +1,9 @@
 // The answer to a puzzle, and how it's put in words.
-import ./frame { Frame, Square }
+import ./frame { Frame, Square, all_but }
 import ./links { is_rigid }
-import ./loops { all_but }
 import ./redundancy { Redundancy, can_go, is_as_stiff, is_most }
 import ./repair { Repair, is_repair, needs_each, total_price }
+import ./wording
 
 pub data Answer { stands: Bool, repair: Repair?, redundancy: Redundancy }
 
@@ -49,18 +49,6 @@ pub fn solve(frame: Frame) -> Answer {
   }
 }
 
-// Joins words as in "A1, B2 and C3".
-pub fn listed(words: [Text]) -> Text {
-  if words.size < 2 { return words.join("") }
-  "{words[..words.size - 1].join(", ")} and {words[words.size - 1]}"
-}
-
-pub fn names(squares: [Square]) -> Text { listed(squares.map(square => square.name())) }
-
-pub fn purchases(frame: Frame, squares: [Square]) -> Text {
-  listed(squares.map(square => "{square.name()} for {frame.price(square)}"))
-}
-
 pub fn Answer.about_leaning(self) -> Text {
   if @stands { "The frame is rigid." } else { "The frame can lean." }
 }
@@ -68,7 +56,7 @@ pub fn Answer.about_leaning(self) -> Text {
 pub fn Answer.about_repair(self, frame: Frame) -> Text {
   some(fix) = @repair else return "It can't be repaired: too many squares are blocked."
   if fix.squares.is_empty() { return "It needs no repair." }
-  "The cheapest repair costs {fix.cost}: brace {purchases(frame, fix.squares)}."
+  "The cheapest repair costs {fix.cost}: brace {wording.purchases(frame, fix.squares)}."
 }
 
 pub fn Answer.about_redundancy(self) -> Text {
@@ -77,10 +65,10 @@ pub fn Answer.about_redundancy(self) -> Text {
   limit = if removable.size == 1 {
     "Any one of them can go, but only one."
   } else {
-    "At most {removable.size} can go at once, such as {names(removable)}."
+    "At most {removable.size} can go at once, such as {wording.names(removable)}."
   }
 
-  "The redundant braces are {names(redundant)}. {limit}"
+  "The redundant braces are {wording.names(redundant)}. {limit}"
 }
 
 pub fn report(frame: Frame) -> Text {

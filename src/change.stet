@@ -1,9 +1,8 @@
 // Finds the one change to a repair that saves the most, and leaves the frame rigid.
 part proofs/change
 
-import ./frame { Frame, Square, in_reading_order }
+import ./frame { Frame, Square, all_but, in_reading_order }
 import ./links { Links, holds, holds_all, is_rigid }
-import ./loops { all_but }
 import ./repair { is_best_buy, is_cheapest, is_repair, total_price }
 
 // Takes one brace out, and moves it into another square unless it's just dropped.

@@ -2,7 +2,7 @@
 import unicode
 import ./frame { Index, Square }
 import ./pupil { Attempt, Place, Pupil }
-import ./puzzle_text
+import ./text_lines
 
 pub type Mistake = no_colon | no_name | repeated_name(first_line: Int) | bad_word(position: Int)
 pub data Problem { line: Int, mistake: Mistake }
@@ -62,7 +62,7 @@ fn name_key(name: Str) -> Text { unicode.nfc(unicode.trim(name)) }
 
 pub fn parse(text: Str) -> List<Pupil> {
   var class = List<Pupil>(), line_of = Map<Text, Int>()
-  for index, written in puzzle_text.uncommented_lines(text) {
+  for index, written in text_lines.uncommented(text) {
     line = index + 1
     if unicode.trim(written).is_empty() { continue }
     (before, some(after)) = written.cut(':') else fail Problem { line, mistake: :no_colon }

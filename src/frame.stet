@@ -26,6 +26,10 @@ pub spec fn in_reading_order(squares: [Square]) -> Bool {
   }
 }
 
+pub spec fn all_but(braces: [Square], left_out: Square) -> [Square] {
+  braces.filter(brace => brace != left_out)
+}
+
 // Names a column as a spreadsheet does: A to Z, then AA, AB and so on.
 pub fn column_name(column: Index) -> Text {
   letter = "{Char(u8(Int('A') + column % 26))}"

@@ -1,12 +1,8 @@
 // Finds the braces that are in a loop of links, which are those that the others would hold.
 part proofs/loops
 
-import ./frame { Frame, Square }
+import ./frame { Frame, Square, all_but }
 import ./links { Links, column_line, group, holds, row_line }
-
-pub spec fn all_but(braces: [Square], left_out: Square) -> [Square] {
-  braces.filter(brace => brace != left_out)
-}
 
 pub spec fn is_in_loop(braces: [Square], square: Square) -> Bool {
   braces.has(square) and holds(all_but(braces, square), square)

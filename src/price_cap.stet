@@ -1,9 +1,8 @@
 // Brings a puzzle's prices down to a limit, without changing its answer.
 part proofs/price_cap
 
-import ./frame { Frame, Square }
+import ./frame { Frame, Square, all_but }
 import ./links { holds }
-import ./loops { all_but }
 import ./redundancy
 import ./repair { is_only_cheapest, is_repair, total_price }
 

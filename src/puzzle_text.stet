@@ -1,6 +1,6 @@
 // Reads and writes a puzzle file, which has a line for each row and a word for each square.
-import unicode
 import ./frame { Cell, Frame, Price, Side }
+import ./text_lines
 
 pub type Problem =
   | no_rows
@@ -27,29 +27,9 @@ fn parse_cell(word: Str) -> Cell? {
   }
 }
 
-// `lines` only splits at LF and CR LF, so any other line break would run two rows together.
-fn with_plain_line_breaks(text: Str) -> Text {
-  var changed = text.replace("\r\n", "\n")
-  for line_break in ["\r", "\u{b}", "\u{c}", "\u{85}", "\u{2028}", "\u{2029}"] {
-    changed = changed.replace(line_break, "\n")
-  }
-
-  changed
-}
-
-// Every line of a file, without its comment. A class's answers are split up in the same way.
-pub fn uncommented_lines(text: Str) -> List<Text> {
-  tidied = with_plain_line_breaks(text)
-  tidied.lines().map(line => {
-    // Some editors begin a file with a byte-order mark, and such files may have been joined.
-    (_, unmarked) = unicode.split_prefix_where(line, c => c == '\u{feff}')
-    "{unmarked.cut('#').0}"
-  })
-}
-
 pub fn parse(text: Str) -> Frame {
   var cells = List<List<Cell>>()
-  for index, line in uncommented_lines(text) {
+  for index, line in text_lines.uncommented(text) {
     var row = List<Cell>()
     for word in line.words() {
       row.push(parse_cell(word) else fail Problem.bad_square(index + 1, row.size + 1))

@@ -1,9 +1,9 @@
 // Finds the braces that the frame could do without.
 part proofs/redundancy
 
-import ./frame { Frame, Square, in_reading_order }
+import ./frame { Frame, Square, all_but, in_reading_order }
 import ./links { holds }
-import ./loops { all_but }
+import ./loops
 
 pub data Redundancy {
   // Each brace that could be taken out alone, in reading order.

@@ -1,18 +1,18 @@
 // Puts the marking in words.
-import ./answer { listed, names, purchases }
 import ./change { Change }
 import ./frame { Frame, Square }
 import ./marking { Verdict }
 import ./pupil { Pupil }
 import ./repair { Repair }
+import ./wording
 
 fn about_waste(wasted: [Square]) -> Text {
-  if wasted.is_empty() { "" } else { " Wasted: {names(wasted)}." }
+  if wasted.is_empty() { "" } else { " Wasted: {wording.names(wasted)}." }
 }
 
 fn about_finish(frame: Frame, finish: Repair?) -> Text {
   some(fix) = finish else return "It can't be repaired."
-  "To finish, brace {purchases(frame, fix.squares)}."
+  "To finish, brace {wording.purchases(frame, fix.squares)}."
 }
 
 fn about_change(change: Change) -> Text {
@@ -28,7 +28,7 @@ pub fn line(frame: Frame, name: Str, verdict: Verdict) -> Text {
     :wrongly_gave_up => "wrong, it can be repaired."
     :not_allowed(faults) => {
       reasons = faults.map(((place, fault)) => "{place.name()} {fault.words}")
-      "not allowed: {listed(reasons)}."
+      "not allowed: {wording.listed(reasons)}."
     }
     :leans(spent, wasted, finish) =>
       "still leans after spending {spent}.{about_waste(wasted)} {about_finish(frame, finish)}"
