@@ -42,7 +42,7 @@ pub spec fn is_rigid(frame: Frame, braces: [Square]) -> Bool {
 }
 
 // As these squares are braced in order, each one is still loose when its turn comes.
-pub spec fn is_lean(braces: [Square], added: [Square]) -> Bool {
+pub spec fn has_no_spare(braces: [Square], added: [Square]) -> Bool {
   every k in 0..added.size { not holds(braces + added[..k], added[k]) }
 }
 
@@ -115,7 +115,7 @@ pub spec fn is_first_loose(braces: [Square], candidates: [Square], square: Squar
 // already hold.
 pub fn needed(braces: [Square], candidates: [Square]) -> List<Square> {
   claim every square in result { candidates.has(square) }
-  claim holds_all(braces + result, candidates) and is_lean(braces, result)
+  claim holds_all(braces + result, candidates) and has_no_spare(braces, result)
   claim every k in 0..result.size { is_first_loose(braces + result[..k], candidates, result[k]) }
 
   var links = Links.of(braces), kept = List<Square>()

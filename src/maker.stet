@@ -3,7 +3,7 @@ part proofs/maker
 
 import random { Rng }
 import ./frame { Cell, Frame, Price, Side, Square }
-import ./links { Links, holds, is_lean, is_rigid }
+import ./links { Links, holds, has_no_spare, is_rigid }
 import ./price_cap { MaxPrice }
 import ./repair { cheaper_than, undercuts_the_rest }
 

@@ -41,7 +41,7 @@ spec fn Layers.are_of(self, braces: [Square]) -> Bool {
     and (every brace in @skeleton { braces.has(brace) })
     and (every brace in @backup { braces.has(brace) and not @skeleton.has(brace) })
     and links.holds_all(@skeleton, braces)
-    and links.is_lean([], @skeleton)
+    and links.has_no_spare([], @skeleton)
     and (every brace in braces { @skeleton.has(brace) or holds(@backup, brace) })
 }
 

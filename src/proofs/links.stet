@@ -91,7 +91,7 @@ pub proof fn trade(braces: [Square], rival: [Square], square: Square, at: Int) {
 
 // Each one was needed when it was added, and so it's still needed beside those that came later.
 pub proof fn none_is_spare(braces: [Square], added: [Square], at: Int) {
-  require is_lean(braces, added), 0 <= at < added.size
+  require has_no_spare(braces, added), 0 <= at < added.size
   decreases added.size
   claim not holds(braces + added.without(at), added[at])
 
@@ -108,26 +108,26 @@ pub proof fn none_is_spare(braces: [Square], added: [Square], at: Int) {
   }
 }
 
-// Whatever holds all of a lean list has at least as many squares, since each can be traded for one.
-pub proof fn lean_is_fewest(braces: [Square], lean: [Square], rival: [Square]) {
-  require is_lean(braces, lean), holds_all(braces + rival, lean)
-  decreases lean.size
-  claim lean.size <= rival.size
+// Whatever holds all the added squares has at least as many, since each can be traded for one.
+pub proof fn no_spare_means_fewest(braces: [Square], added: [Square], rival: [Square]) {
+  require has_no_spare(braces, added), holds_all(braces + rival, added)
+  decreases added.size
+  claim added.size <= rival.size
 
-  if lean.first() is some(first) {
+  if added.first() is some(first) {
     at = turning_point(braces, rival, first)
     trade(braces, rival, first, at)
-    lean_is_fewest(braces + [first], lean[1..], rival.without(at))
+    no_spare_means_fewest(braces + [first], added[1..], rival.without(at))
   }
 }
 
-pub proof fn lean_has_no_repeats(braces: [Square], lean: [Square]) {
-  require is_lean(braces, lean)
-  claim lean.all_distinct(square => square)
+pub proof fn no_spare_means_no_repeats(braces: [Square], added: [Square]) {
+  require has_no_spare(braces, added)
+  claim added.all_distinct(square => square)
 
-  prove every i in 0..lean.size {
-    every j in 0..i { lean[i] != lean[j] }
+  prove every i in 0..added.size {
+    every j in 0..i { added[i] != added[j] }
   } by {
-    each_brace_holds(braces + lean[..i])
+    each_brace_holds(braces + added[..i])
   }
 }

@@ -33,12 +33,12 @@ spec fn is_bought_by(
 }
 
 proof fn splits_into_a_plan(frame: Frame, given: [Square], planned: [Square]) {
-  require is_lean([], given + planned), is_rigid(frame, given + planned)
-  claim is_lean(given, planned) and links.holds_all(given, given)
+  require has_no_spare([], given + planned), is_rigid(frame, given + planned)
+  claim has_no_spare(given, planned) and links.holds_all(given, given)
   claim every square in planned { not given.has(square) }
 
   links.each_brace_holds(given)
-  links.lean_has_no_repeats([], given + planned)
+  links.no_spare_means_no_repeats([], given + planned)
 }
 
 proof fn lures_lose(frame: Frame, given: [Square], planned: [Square]) {
@@ -122,12 +122,12 @@ proof fn wins_with_spares(frame: Frame, braces: [Square], given: [Square], plann
 }
 
 proof fn plan_is_the_answer(frame: Frame, given: [Square], planned: [Square]) {
-  require is_priced_for(frame, given, planned), is_lean(given, planned)
+  require is_priced_for(frame, given, planned), has_no_spare(given, planned)
   require is_rigid(frame, given + planned)
   claim planned.all_distinct(square => square)
   claim if frame.braces() returns braces { repair.is_only_cheapest(frame, braces, planned) }
 
-  links.lean_has_no_repeats(given, planned)
+  links.no_spare_means_no_repeats(given, planned)
   repair.undercutting_wins_alone(frame, given, planned)
   if frame.braces() returns braces { wins_with_spares(frame, braces, given, planned) }
 }

@@ -43,7 +43,7 @@ pub proof fn still_repairs(
 }
 
 proof fn has_all_of_best(frame: Frame, braces: [Square], best: [Square], rival: [Square]) {
-  require is_repair(frame, braces, best), links.is_lean(braces, best)
+  require is_repair(frame, braces, best), links.has_no_spare(braces, best)
   require is_repair(frame, braces, rival), every square in rival { best.has(square) }
   claim every at in 0..best.size { rival.has(best[at]) } by {
     links.none_is_spare(braces, best, at)
@@ -64,7 +64,7 @@ proof fn part_costs_no_more(frame: Frame, few: [Square], many: [Square]) {
 }
 
 proof fn others_cost_more(frame: Frame, braces: [Square], best: [Square], rival: [Square]) {
-  require is_repair(frame, braces, best), links.is_lean(braces, best)
+  require is_repair(frame, braces, best), links.has_no_spare(braces, best)
   require undercuts_the_rest(frame, braces, best), is_repair(frame, braces, rival)
   decreases total_price(frame, rival)
   claim total_price(frame, best) <= total_price(frame, rival)
@@ -88,13 +88,13 @@ proof fn others_cost_more(frame: Frame, braces: [Square], best: [Square], rival:
     }
   } else {
     has_all_of_best(frame, braces, best, rival)
-    links.lean_has_no_repeats(braces, best)
+    links.no_spare_means_no_repeats(braces, best)
     part_costs_no_more(frame, best, rival)
   }
 }
 
 pub proof fn undercutting_wins_alone(frame: Frame, braces: [Square], best: [Square]) {
-  require is_repair(frame, braces, best), links.is_lean(braces, best)
+  require is_repair(frame, braces, best), links.has_no_spare(braces, best)
   require undercuts_the_rest(frame, braces, best)
   claim is_only_cheapest(frame, braces, best)
 

@@ -15,7 +15,7 @@ spec fn is_capped_for(
   max_price: Int,
 ) -> Bool {
   is_only_cheapest(frame, braces, best)
-    and links.is_lean(braces, best)
+    and links.has_no_spare(braces, best)
     and max_price >= 2
     and best.size <= longest_list
     and has_nothing_free(frame)

@@ -36,7 +36,7 @@ proof fn skeleton_is_fewest(layers: Layers, braces: [Square], gone: [Square]) {
     <= braces.count(brace => not layers.in_skeleton.has(brace))
 
   links.each_brace_holds(braces)
-  links.lean_is_fewest([], layers.skeleton, braces.filter(brace => not gone.has(brace)))
+  links.no_spare_means_fewest([], layers.skeleton, braces.filter(brace => not gone.has(brace)))
   pigeonhole(braces.filter(brace => layers.in_skeleton.has(brace)), brace => brace, layers.skeleton)
 }
 
