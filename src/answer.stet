@@ -7,7 +7,9 @@ import ./wording
 
 pub data Answer { stands: Bool, repair: Repair?, redundancy: Redundancy }
 
-// The words and the key's pictures all show this answer, so its claims are the rules of NOTES.md.
+// The words and the key both show this answer. Its claims are the rules about rigidity, the repair
+// and redundant braces. The leaning shape, marking and new puzzles have claims of their own, in
+// pose.stet, marking.stet and maker.stet.
 pub fn solve(frame: Frame) -> Answer {
   spec braces = frame.braces()
   claim result.stands == is_rigid(frame, braces)

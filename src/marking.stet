@@ -148,11 +148,13 @@ pub fn mark(frame: Frame, attempt: Attempt) -> Verdict {
   claim (result is :not_allowed(_)) == (attempt is :brace(_) and not attempt.is_all_priced(frame))
   claim if attempt.is_all_priced(frame) { is_true_of(frame, given, bought, result) }
 
-  // Nobody is told to buy a square that they already have, or promised more than they overspent.
+  // Nobody is told to buy a square that they already have. `is_true_of` says so too, but the harm
+  // is claimed by itself so that a slip in that long definition couldn't let it through.
   claim if result is :leans(_, _, some(fix)) {
     every square in fix.squares { not bought.has(square) }
   }
 
+  // Nobody is promised a saving of more than they overspent.
   claim if result is :too_dear(_, excess, advice) { 0 < advice.saving <= excess }
 
   braces = frame.braces()
