@@ -7,9 +7,9 @@ import ./marking
 import ./pose { Leaning, Point }
 import ./pupil { Pupil }
 import ./remarks
-import ./svg { Box, Figure, Font, Page, Pen, margin, page_width }
+import ./svg { Box, Figure, Font, Page, Pen, margin, text_width, title_baseline }
 
-const text_width = page_width - 2 * margin
+const gap_below_legend = 12
 
 // A row of sample squares, each with what it means.
 fn add_legend(edit page: Page, entries: [(Look, Text)], size: Int = 32) {
@@ -20,7 +20,7 @@ fn add_legend(edit page: Page, entries: [(Look, Text)], size: Int = 32) {
     x += text_width / entries.size
   }
 
-  page.y += size + 12
+  page.y += size + gap_below_legend
 }
 
 // A line for a pupil to write on, which runs to the right margin.
@@ -31,8 +31,8 @@ fn add_rule(edit page: Page, start: Point) {
 
 // This goes beside the title, since the rest of the worksheet fills its page.
 fn add_name_line(edit page: Page) {
-  page.add(Font { size: 17 }.write(Point { x: 520, y: 76 }, "Name:"))
-  add_rule(edit page, Point { x: 580, y: 78 })
+  page.add(Font { size: 17 }.write(Point { x: 520, y: title_baseline }, "Name:"))
+  add_rule(edit page, Point { x: 580, y: title_baseline + 2 })
 }
 
 fn add_question(edit page: Page, question: Str) {
@@ -47,6 +47,11 @@ fn add_link_map(edit page: Page, map: Figure, height: Int) {
   page.y += height + 28
 }
 
+// These keep the worksheet A4. The two figures take the room that its words leave, so another line
+// of words has to come out of one of them.
+const sheet_frame_height = 480
+const sheet_map_height = 170
+
 // The worksheet for pupils. It's drawn from the puzzle alone, so it can't give the answer away.
 pub fn sheet(frame: Frame) -> Text {
   var page = Page.new(
@@ -54,8 +59,8 @@ pub fn sheet(frame: Frame) -> Text {
   )
   add_name_line(edit page)
   page.add(drawing.puzzle(frame)
-    .placed(Box { x: margin, y: page.y, width: text_width, height: 480 }))
-  page.y += 480
+    .placed(Box { x: margin, y: page.y, width: text_width, height: sheet_frame_height }))
+  page.y += sheet_frame_height
   add_legend(edit page, [
     (:given(:braced(:rising)), "already braced"),
     (:given(:priced(5)), "the price of a new brace"),
@@ -63,7 +68,7 @@ pub fn sheet(frame: Frame) -> Text {
   ])
 
   page.paragraph("Each brace links its row (a number) to its column (a letter). Draw the links:")
-  add_link_map(edit page, link_map.blank(frame), height: 170)
+  add_link_map(edit page, link_map.blank(frame), height: sheet_map_height)
   page.paragraph("Name a square by its letter and then its number, such as A1.")
   add_question(edit page, "1. Can this frame lean?")
   add_question(
@@ -134,6 +139,17 @@ pub fn key(frame: Frame) -> Text {
   page.file()
 }
 
+// The samples on a pupil's page are large, so that a photocopy keeps their shapes.
+const large_sample = 60
+const gap_below_picture = 10
+
+// These keep a pupil's page A4. The line of marking is shrunk to fit its height, and the picture
+// gets what's left by that and the legend's two rows.
+const max_marking_height = 200
+
+const pupil_picture_height =
+  svg.body_height - max_marking_height - gap_below_picture - 2 * (large_sample + gap_below_legend)
+
 // The page that's handed back to a pupil.
 pub fn feedback(frame: Frame, pupil: Pupil) -> Text {
   verdict = marking.mark(frame, pupil.attempt)
@@ -141,10 +157,10 @@ pub fn feedback(frame: Frame, pupil: Pupil) -> Text {
   leant = pose.leaning(frame, bought)
   var page =
     Page.new("The frame is drawn with your braces added. If it can still lean, it's shown leaning.")
-  page.fitted_paragraph(remarks.line(frame, pupil.name, verdict), max_height: 200)
+  page.fitted_paragraph(remarks.line(frame, pupil.name, verdict), max_marking_height)
 
   // A long line of marking fills the page, so the warning takes its room from the picture.
-  bottom = page.y + 660
+  bottom = page.y + pupil_picture_height
   if leant.has_lookalikes() {
     page.paragraph("This frame can lean in so many ways that a loose square may look square.")
   }
@@ -153,9 +169,8 @@ pub fn feedback(frame: Frame, pupil: Pupil) -> Text {
   highlights = Highlights { bought: Set.of(bought), unwanted: Set.of(verdict.unwanted()) }
   figure = drawing.attempted(frame, leant, highlights)
   page.add(figure.placed(Box { x: margin, y: top, width: text_width, height: bottom - top }))
-  page.y = bottom + 10
+  page.y = bottom + gap_below_picture
 
-  // The samples are large, so that a photocopy keeps their shapes.
   legend: List<(Look, Text)> = [
     (:given(:braced(:rising)), "old brace"),
     (:bought(5), "your brace, with its price"),
@@ -163,6 +178,6 @@ pub fn feedback(frame: Frame, pupil: Pupil) -> Text {
     (:unwanted(5), "your brace: wasted, or to drop or swap"),
   ]
 
-  for row in legend.chunks(2) { add_legend(edit page, row, size: 60) }
+  for row in legend.chunks(2) { add_legend(edit page, row, size: large_sample) }
   page.file()
 }

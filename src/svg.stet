@@ -7,9 +7,16 @@ pub const ink = "#27313d"
 pub const faint = "#b9c0c9"
 
 // The page has the proportions of A4, and grows longer if its words need more room.
-pub const page_width = 840
+const page_width = 840
 const page_height = 1188
 pub const margin = 50
+pub const text_width = page_width - 2 * margin
+
+// Every page begins with a title and a subtitle. It stays A4 if the rest fits in `body_height`.
+pub const title_baseline = 76
+const subtitle_baseline = 108
+const body_top = 124
+pub const body_height = page_height - margin - body_top
 
 pub data Box { x: Int, y: Int, width: Int, height: Int }
 
@@ -76,13 +83,19 @@ pub fn Font.write(self, start: Point, words: Str) -> Html {
     """
 }
 
+// A label's measures, as percentages of the font's size. A typical capital is this wide, and a
+// digit is narrower. Both are about 72% high, so the baseline is half of that below their middle.
+const label_character_width = 70
+const label_baseline_drop = 36
+
 // Centers a few digits or capitals on a point, and shrinks them if they're wider than `room`.
 pub fn Font.label(self, center: Point, words: Str, room: Int) -> Html {
   require not words.is_empty()
 
-  size = min(@size, room * 10 / (7 * words.size))
+  size = min(@size, room * 100 / (label_character_width * words.size))
+  baseline = center.y + size * label_baseline_drop / 100
   """
-    <text x="{center.x}" y="{center.y + size * 36 / 100}" text-anchor="middle" font-size="{size}" font-weight="{@weight}" fill="{@color}">{words}</text>
+    <text x="{center.x}" y="{baseline}" text-anchor="middle" font-size="{size}" font-weight="{@weight}" fill="{@color}">{words}</text>
 
     """
 }
@@ -91,9 +104,13 @@ pub fn Font.label(self, center: Point, words: Str, room: Int) -> Html {
 pub type Page { parts: List<Html>, pub y: Int }
 
 pub fn Page.new(subtitle: Str) -> Page {
-  title =
-    Font { size: 34, weight: "bold" }.write(Point { x: margin, y: 76 }, "Will the scaffold stand?")
-  Page { parts: [title, Font { size: 17 }.write(Point { x: margin, y: 108 }, subtitle)], y: 124 }
+  title_font = Font { size: 34, weight: "bold" }
+  parts: List<Html> = [
+    title_font.write(Point { x: margin, y: title_baseline }, "Will the scaffold stand?"),
+    body_font.write(Point { x: margin, y: subtitle_baseline }, subtitle),
+  ]
+
+  Page { parts, y: body_top }
 }
 
 pub fn Page.add(edit self, take part: Html) { @parts.push(part) }
@@ -120,7 +137,7 @@ fn width_of(text: Str) -> F64 {
 }
 
 // Writes wrapped lines at the left margin, and moves down past them.
-pub fn Page.paragraph(edit self, words: Str, width: Int = page_width - 2 * margin) {
+pub fn Page.paragraph(edit self, words: Str, width: Int = text_width) {
   for line in wrapping.at_spaces(words, F64(width), width_of) {
     @y += line_height
     @parts.push(body_font.write(Point { x: margin, y: @y }, line))
@@ -129,22 +146,25 @@ pub fn Page.paragraph(edit self, words: Str, width: Int = page_width - 2 * margi
 
 // Writes a paragraph, and shrinks it if it would be too high, or has a word that's too wide.
 pub fn Page.fitted_paragraph(edit self, words: Str, max_height: Int) {
-  room = page_width - 2 * margin
-  var width = room
+  // Shrinking the words is the same as wrapping them to a greater width, and scaling that down to
+  // fit the margins. Where the lines break depends on the width, so it's found by trial. Each try
+  // is an eighth wider, which takes few tries for a huge text, and shrinks little more than it
+  // must.
+  var width = text_width
   loop {
     lines = wrapping.at_spaces(words, F64(width), width_of)
-    is_low_enough = lines.size * line_height * room <= max_height * width
+    is_low_enough = lines.size * line_height * text_width <= max_height * width
     if is_low_enough and lines.all(line => width_of(line) <= F64(width)) { break }
     width += width / 8
   }
 
   // The paragraph is written at that width, and scaled about its top left corner.
   top = @y
-  scale = F64(room) / F64(width)
+  scale = F64(text_width) / F64(width)
   @add("<g transform=\"translate({margin} {top}) scale({scale}) translate({-margin} {-top})\">\n")
   @paragraph(words, width)
   @add("</g>\n")
-  @y = top + ((@y - top) * room).ceil_div(width)
+  @y = top + ((@y - top) * text_width).ceil_div(width)
 }
 
 pub fn Page.file(self) -> Text {
