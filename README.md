@@ -1,70 +1,96 @@
 # Will the Scaffold Stand
 
-Makes puzzles about why triangles make frames stiff. A flat grid of hinged poles has diagonal braces
-in some squares. Can it lean? Where would you add braces, at the lowest cost? Which braces are
-redundant? Each brace links its row to its column, and the frame is rigid when they're all linked.
+This program makes puzzles for a design class about why triangles make frames stiff. A flat grid of
+hinged poles has diagonal braces in some squares. Pupils work out whether it can lean, where to add braces
+at the lowest cost, and which braces are redundant. The trick is that each brace links its row to its
+column, and the frame is rigid when they're all linked.
 
-## Running it
-Build it with `stet release -o out/scaffold`. Then:
+The program also draws the worksheet and the key, marks the class's answers, and draws a page to hand
+back to each pupil. The pages are SVG files, which you can open and print in a browser.
 
-    out/scaffold new --seed 7 -o puzzle.txt       # make a puzzle
-    out/scaffold sheet puzzle.txt -o sheet.svg    # the pupils' A4 worksheet
-    out/scaffold key puzzle.txt -o key.svg        # the key: how it leans, the fix and the links
-    out/scaffold solve puzzle.txt                 # the answer in words
-    out/scaffold mark puzzle.txt class.txt        # a line of marking for each pupil, and a tally
-    out/scaffold feedback puzzle.txt class.txt Al -o al.svg   # an A4 page to hand back to Al
+## From a new puzzle to a pupil's page
+Run these commands in order, from the top of this project. First build the program.
 
+    $ stet release -o out/scaffold
+
+Make a puzzle. The same seed always makes the same one.
+
+    $ out/scaffold new --seed 7 -o puzzle.txt
+
+Draw the pupils' A4 worksheet, and your key, which shows how the frame leans, the fix and the links.
+
+    $ out/scaffold sheet puzzle.txt -o sheet.svg
+    $ out/scaffold key puzzle.txt -o key.svg
+
+You can also get the answer in words. Columns are lettered from the left, and rows are numbered from the top.
+
+    $ out/scaffold solve puzzle.txt
+    The frame can lean.
+    The cheapest repair costs 11: brace B5 for 2, F4 for 3 and E6 for 6.
+    The redundant braces are A1, B1, A6 and B6. Any one of them can go, but only one.
+
+When the worksheets come back, put the pupils' repairs in a file, and mark them.
+
+    $ printf '%s\n' 'Zoë Li: e6, b5, F4' 'Al: A5 F4 E6' 'Bo: C1' 'Cy: B5 D2 F4' 'Di: impossible' > class.txt
+    $ out/scaffold mark puzzle.txt class.txt
+    Zoë Li: right, for 11.
+    Al: rigid for 13, which is 2 too much. Swap A5 for B5 to save 2.
+    Bo: not allowed: C1 is blocked.
+    Cy: still leans after spending 7. Wasted: D2. To finish, brace E6 for 6.
+    Di: wrong, it can be repaired.
+    1 of 5 right.
+
+That file has a line for each pupil: a name, a colon, and squares in either case, separated by spaces or
+commas. No squares means "add nothing", and `impossible` means "it can't be repaired".
+
+Finally, draw an A4 page to hand back.
+
+    $ out/scaffold feedback puzzle.txt class.txt Al -o al.svg
+
+It has that pupil's line of marking, and the frame with their braces, leaning if it still can. So that
+it can be photocopied, an old brace is thin, the pupil's are thick and have a price tag, and one
+that's wasted or should be dropped or swapped is dotted.
+
+## Other puzzles
 `new` also takes `--rows`, `--columns`, `--missing` (how many braces the repair adds, so 0 makes a
-rigid frame), `--spare` and `--blocked`, which `out/scaffold new --help` explains. Without `-o`, a
-command prints what it makes.
+rigid frame), `--spare` and `--blocked`, which `out/scaffold new --help` explains.
 
 Prices run from 1 to 9. For pupils who pay with counters, `--max-price N`, with N from 2 to 9, brings
 them down to N or less. The same seed and other options give the same frame, and its cheapest repair has
-the same squares, so an older class and a younger one can share a puzzle:
+the same squares, so an older class and a younger one can share a puzzle.
 
-    out/scaffold new --seed 7 --max-price 5 -o younger.txt
+    $ out/scaffold new --seed 7 --max-price 5 -o younger.txt
 
 A price below N stays, and the others become N. But a square of the cheapest repair becomes N - 1 where N
 would let another square tie with it, so that there's still just one right answer.
 
 You can write a puzzle yourself, with a line for each row and a word for each square: `/` or `\` for
-a brace, `x` for a blocked square, or a whole-number price. `#` starts a comment, and the file `-` is
-standard input. Columns are lettered from the left, and rows are numbered from the top.
+a brace, `x` for a blocked square, or a whole-number price.
 
-    $ printf '%s\n' '/ / 4' '/ \ x' '3 1 2' | out/scaffold solve -
+    $ printf '%s\n' '/ / 4' '/ \ x' '3 1 2' > shed.txt
+    $ out/scaffold solve shed.txt
     The frame can lean.
     The cheapest repair costs 3: brace B3 for 1 and C3 for 2.
     The redundant braces are A1, B1, A2 and B2. Any one of them can go, but only one.
 
-A class's answers have a line for each pupil: a name, a colon, and squares in either case, separated by
-spaces or commas. No squares means "add nothing", and `impossible` means "it can't be repaired".
-Comments are as in puzzles, and either file may be `-`, but not both. In both, byte-order marks at the start
-of a line are ignored, so you can join files that begin with one. With that puzzle in shed.txt:
+## The fine print
+**Reading.** In a puzzle or a class's answers, `#` starts a comment. Byte-order marks at the start of a line
+are ignored, so you can join files that begin with one. Either file may be `-`, for standard input, but not both.
 
-    $ printf '%s\n' 'Zoë Li: b3, C3' 'Al: A3 C1' 'Bo: C2' 'Cy: A3 B3' 'Di: impossible' > class.txt
-    $ out/scaffold mark shed.txt class.txt
-    Zoë Li: right, for 3.
-    Al: rigid for 7, which is 4 too much. Swap C1 for C3 to save 2.
-    Bo: not allowed: C2 is blocked.
-    Cy: still leans after spending 4. Wasted: A3. To finish, brace C3 for 2.
-    Di: wrong, it can be repaired.
-    1 of 5 right.
+**Saving.** Without `-o`, a command prints what it makes. `-o` replaces a file without asking. But `sheet`,
+`key` and `feedback` exit 2 if that file is the puzzle or the answers that they read, however its path is spelled
+or linked, and even if you edit it during the run. That covers `- < puzzle.txt`, and exact copies too.
 
-A pupil's page has that pupil's line, and the frame with their braces, leaning if it still can. So that
-it can be photocopied, an old brace is thin, the pupil's are thick and have a price tag, and one
-that's wasted or should be dropped or swapped is dotted.
-
-A long name or line is wrapped, or set smaller, to stay within the margins. The viewer chooses the font, and
-the pages allow for Helvetica and Arial. A wider font, or a character that those two lack, may still overrun.
-
-`-o` replaces a file without asking. But `sheet`, `key` and `feedback` exit 2 if that file is the puzzle or
-the answers, however its path is spelled or linked, and even if you edit it during the run. That covers
-`- < puzzle.txt`, and exact copies too. A pipe doesn't say where its text came from, so a file that no longer
-matches that text can't be recognized: `grep -v '#' p.txt | out/scaffold key - -o p.txt` replaces p.txt.
+**Pipes.** A pipe doesn't say where its text came from, so a file that no longer matches that text can't be
+recognized: `grep -v '#' p.txt | out/scaffold key - -o p.txt` would replace a p.txt that has a comment.
 Standard input that's been partly read, or is open for writing too, counts as a pipe.
 
-A wrong answer isn't an error. The exit code is 2 for a bad option, puzzle or line of answers, or an
-unknown name, 3 if the output can't be written, 102 if memory runs out, and 141 if the pipe that it
+**Fonts.** A long name or line is wrapped, or set smaller, to stay within the margins. The viewer chooses the
+font, and the pages allow for Helvetica and Arial. A wider font, or a character that those two lack, may
+still overrun.
+
+**Exit codes.** A wrong answer isn't an error. The exit code is 2 for a bad option, puzzle or line of answers,
+or an unknown name, 3 if the output can't be written, 102 if memory runs out, and 141 if the pipe that it
 prints to is closed.
 
 ## What's proved
@@ -110,21 +136,30 @@ The proofs stop there. They cover the runs that finish, and don't rule out a cra
 memory. They rely on the claims of Stet's own libraries, such as its sorting and union-find.
 
 ## What's only tested
-- That linked rows and columns really mean a stiff frame. A model of bars and joints that knows
+- Linked rows and columns really mean a stiff frame. A model of bars and joints that knows
   nothing of links checks the answers on frames of up to 4 by 4, and the ways to move at 6 by 7.
-- The words of an answer or of the marking, which are compared with a plain solver's and marker's on
+- The words of an answer or of the marking are compared with a plain solver's and marker's, on
   frames of up to 12 by 30. That includes the tally, and which squares aren't allowed and why.
-- The pictures, which are read back out of the SVG on frames of up to 12 by 30: every pole, brace,
+- The pictures are read back out of the SVG on frames of up to 12 by 30: every pole, brace,
   slant, dash, price, name and link, and each group's color. That includes which of a pupil's braces
   are drawn, and which are dotted. No test renders them.
-- That a new puzzle follows `--spare` and `--blocked`, and has no price above 9 without `--max-price`.
-- That a seed keeps making the same puzzle. Ten whole files are pinned, six of them with `--max-price`,
-  and a checksum of 300 more.
-- Reading the options and a class's answers, reading and writing puzzle files, and never saving a
-  picture over its puzzle or the answers, even if they're edited, moved or linked during the run.
-- That the key and a pupil's page warn that a loose square may look square, just when there are more than
-  eight groups, and that the worksheet says how to name a square.
-- That the worksheet and a pupil's page stay A4, with their sentences inside the margins. These are
+- A new puzzle follows `--spare` and `--blocked`, and has no price above 9 without `--max-price`.
+- A seed keeps making the same puzzle. Ten whole files are pinned, six of them with `--max-price`,
+  and so is a checksum of 300 more.
+- Options, puzzles and a class's answers are read as described above, and a written puzzle reads back.
+- A picture isn't saved over its puzzle or the answers, even if they're edited, moved or linked during the run.
+- The key and a pupil's page warn that a loose square may look square, just when there are more than
+  eight groups. The worksheet says how to name a square.
+- The worksheet and a pupil's page stay A4, with their sentences inside the margins. These are
   measured with a table of widths, for ASCII and a few other characters.
-- That large frames finish within a minute: up to 1000 by 1000 or 1 by 600,000 for `new` and `solve`,
+- Large frames finish within a minute: up to 1000 by 1000 or 1 by 600,000 for `new` and `solve`,
   1000 by 1000 or 2 by 300,000 for marking three pupils, and 150 by 200 or 1 by 5,000 for pictures.
+
+## Working on the code
+Start at src/main.stet, which has the commands. From there, maker.stet makes a puzzle, answer.stet solves
+it, marking.stet marks a pupil's answer, and pages.stet lays out the pages. They all build on frame.stet and
+links.stet. The longer proofs are in src/proofs/.
+
+A module's tests are beside it, in a .tests file. Those without a module are the tests' slow models and their
+readers of SVG. The scripts in test/ try the built program. To check a change, run `stet prove --thorough`,
+and then `stet test --thorough --scripts`.
