@@ -148,8 +148,7 @@ pub fn Page.paragraph(edit self, words: Str, width: Int = text_width) {
 pub fn Page.fitted_paragraph(edit self, words: Str, max_height: Int) {
   // Shrinking the words is the same as wrapping them to a greater width, and scaling that down to
   // fit the margins. Where the lines break depends on the width, so it's found by trial. Each try
-  // is an eighth wider, which takes few tries for a huge text, and shrinks little more than it
-  // must.
+  // is an eighth wider, so a huge text takes few tries, and none is set much smaller than needed.
   var width = text_width
   loop {
     lines = wrapping.at_spaces(words, F64(width), width_of)
